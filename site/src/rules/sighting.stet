@@ -1,0 +1,80 @@
+// The height of a tree, from a distance and two angles.
+//
+// Angles and rises are signed: positive above eye level, and negative below it. The height is
+// always the top's rise less the base's, so neither side of eye level is a special case.
+import json { Json }
+
+// Lengths are in whole centimeters, and angles in tenths of a degree.
+pub const chest_height = 130
+pub const max_height = 15_000
+pub const min_distance = 100
+pub const max_distance = 20_000
+pub const max_angle = 899
+
+// Rises are worked out in micrometers, so that the height is rounded only once.
+const microns_per_cm = 10_000
+
+pub type Angle = Int where -max_angle <= it <= max_angle
+pub type Distance = Int where min_distance <= it <= max_distance
+pub type Height = Int where chest_height < it <= max_height
+
+// The distance is taken either on the level, or along the line of sight to the base.
+pub type Tape = level | slope
+pub Tape is Json
+
+pub data Sighting { distance: Distance, tape: Tape, base: Angle, top: Angle }
+pub Sighting is Json
+
+pub type Problem = top_not_above_base | too_short | too_tall
+
+fn radians(angle: Int) -> F64 { (F64(angle) / 10.0).to_radians() }
+
+// The level distance from the eye to the trunk.
+pub fn Sighting.reach(self) -> F64 {
+  match @tape {
+    :level => F64(@distance)
+    :slope => F64(@distance) * radians(@base).cos()
+  }
+}
+
+// How far a line of sight has climbed when it meets the trunk, in micrometers.
+fn climb(reach: F64, angle: Angle) -> Int {
+  centimeters = reach * radians(angle.abs()).tan()
+  size = (centimeters * F64(microns_per_cm)).to_int_clamped(0, 1_000_000_000_000)
+  if angle < 0 { -size } else { size }
+}
+
+fn nearest_cm(microns: Int) -> Int { (microns + microns_per_cm / 2).floor_div(microns_per_cm) }
+
+// How far the top is above the base. It's negative if the angles are the wrong way round.
+pub fn Sighting.span(self) -> Int { nearest_cm(climb(@reach(), @top) - climb(@reach(), @base)) }
+
+pub fn Sighting.base_rise(self) -> Int { nearest_cm(climb(@reach(), @base)) }
+
+// This takes up the rounding, so that the two rises on the page differ by exactly the height.
+pub fn Sighting.top_rise(self) -> Int { @base_rise() + @span() }
+
+pub fn Sighting.height(self) -> Height {
+  claim succeeds == (@top > @base and chest_height < @span() <= max_height)
+  claim if succeeds { result == @top_rise() - @base_rise() }
+
+  if @top <= @base { fail Problem.top_not_above_base }
+  span = @span()
+  if span <= chest_height { fail Problem.too_short }
+  if span > max_height { fail Problem.too_tall }
+  span
+}
+
+// Turning the scene upside down moves the base across eye level, and never changes the height.
+pub proof fn uphill_mirrors_downhill(distance: Distance, base: Angle, top: Angle) {
+  claim Sighting { distance, tape: :level, base, top }.span()
+    == Sighting { distance, tape: :level, base: -top, top: -base }.span()
+}
+
+// The ground under a base that's above eye level is never counted as tree, and the trunk that's
+// below eye level is never left out.
+pub proof fn only_the_tree_is_counted(sighting: Sighting) {
+  spec eye_to_top = nearest_cm(climb(sighting.reach(), sighting.top))
+  claim if sighting.base >= 0 { sighting.span() <= eye_to_top }
+  claim if sighting.base <= 0 { sighting.span() >= eye_to_top }
+}
