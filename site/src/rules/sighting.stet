@@ -69,6 +69,10 @@ pub fn Sighting.height(self) -> Height {
 pub proof fn uphill_mirrors_downhill(distance: Distance, base: Angle, top: Angle) {
   claim Sighting { distance, tape: :level, base, top }.span()
     == Sighting { distance, tape: :level, base: -top, top: -base }.span()
+
+  reach = F64(distance)
+  prove climb(reach, -base) == -climb(reach, base)
+  prove climb(reach, -top) == -climb(reach, top)
 }
 
 // The ground under a base that's above eye level is never counted as tree, and the trunk that's

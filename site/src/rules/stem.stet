@@ -1,0 +1,77 @@
+// The shape of a stem: how thick it is at each height, and how much wood a length of it holds.
+//
+// The stem narrows at a steady rate, its taper, from the girth at chest height. In the crown it
+// narrows faster, in a straight line to a point at the top. Without that, a stem of low taper would
+// end in a log as thick as a post, and the tree's height would seldom change its yield.
+import json { Json }
+import ./sighting { Height, chest_height }
+
+pub const min_girth = 100
+pub const max_girth = 15_000
+pub const max_taper = 1000
+pub const max_crown = 90
+pub const microns_per_mm = 1000
+
+// A girth is in millimeters.
+pub type Girth = Int where min_girth <= it <= max_girth
+
+// A taper of 100 takes 1 cm off the diameter in each meter, which is 100 micrometers in each cm.
+pub type Taper = Int where 0 <= it <= max_taper
+
+// The crown is a percentage of the height. A tree with a broken top has 0.
+pub type Crown = Int where 0 <= it <= max_crown
+
+// A diameter is in micrometers, which makes every taper exact.
+pub type Diameter = Int where 0 <= it <= 5_000_000
+
+pub data Trunk { girth: Girth, taper: Taper, crown: Crown }
+pub Trunk is Json
+
+pub data Stem { height: Height, trunk: Trunk }
+
+// 355/113 is a hair over π, so the trunk is never taken to be thicker than the tape says.
+pub fn Trunk.chest_diameter(self) -> Diameter { @girth * microns_per_mm * 113 / 355 }
+
+// The diameter that the taper alone would give, `at` centimeters above the base.
+fn Trunk.tapered(self, at: Size) -> Diameter {
+  max(0, @chest_diameter() - @taper * (min(at, sighting.max_height) - chest_height))
+}
+
+// The crown never begins below chest height, where the girth was measured.
+pub fn Stem.crown_base(self) -> Size {
+  claim chest_height <= result <= @height
+
+  max(chest_height, @height - @height * @trunk.crown / 100)
+}
+
+pub fn Stem.diameter(self, at: Size) -> Diameter {
+  require at <= @height
+  claim if at == chest_height { result == @trunk.chest_diameter() }
+  claim result <= max(0, @trunk.chest_diameter() - @trunk.taper * (at - chest_height))
+
+  crown_base = @crown_base()
+  if at <= crown_base { return @trunk.tapered(at) }
+  to_a_point = @trunk.tapered(crown_base) * (@height - at) / (@height - crown_base)
+  min(@trunk.tapered(at), to_a_point)
+}
+
+// Where the taper leaves no wood, if that's short of the top. Such a taper can't be right.
+pub fn Stem.runs_out_at(self) -> Int? {
+  if @trunk.taper == 0 { return none }
+  at = chest_height + @trunk.chest_diameter() / @trunk.taper
+  if at < @height { at } else { none }
+}
+
+// The whole liters in a cone with its tip cut off, which is πL(a² + ab + b²)/12.
+pub fn liters(wide: Diameter, narrow: Diameter, length: u16) -> u32 {
+  square_mm = (wide * wide + wide * narrow + narrow * narrow) / 1_000_000
+  u32(square_mm * length * 355 / (113 * 12 * 100_000))
+}
+
+// The wood in the whole stem, from the ground to the top.
+pub fn Stem.volume(self) -> Int {
+  top = @runs_out_at() else @height
+  crown_base = min(@crown_base(), top)
+  Int(liters(@diameter(0), @diameter(crown_base), u16(crown_base)))
+    + liters(@diameter(crown_base), @diameter(top), u16(top - crown_base))
+}
