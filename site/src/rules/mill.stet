@@ -1,0 +1,36 @@
+// What the mill will buy, and what is lost in cutting it.
+import json { Json }
+import ./sighting { chest_height }
+
+pub const min_length = 100
+pub const max_length = 2000
+pub const max_lengths = 8
+pub const max_trim = 50
+pub const min_narrow_end = 10
+pub const max_narrow_end = 1500
+
+// These three are in centimeters. A stump stops at chest height, so every tree is taller than it.
+pub type Length = Int where min_length <= it <= max_length
+pub type Trim = Int where 0 <= it <= max_trim
+pub type Stump = Int where 0 <= it <= chest_height
+
+// The least diameter that a log's narrow end may have, in millimeters.
+pub type Minimum = Int where min_narrow_end <= it <= max_narrow_end
+
+pub type Lengths = List<Length> where it.size <= max_lengths
+
+pub data Mill { lengths: Lengths, minimum: Minimum, trim: Trim, stump: Stump }
+pub Mill is Json
+
+pub type Refusal = already_listed | list_full
+
+// The lengths are kept shortest first.
+pub fn Mill.add_length(edit self, length: Length) {
+  if @lengths.has(length) { fail Refusal.already_listed }
+  if @lengths.size == max_lengths { fail Refusal.list_full }
+  @lengths = (@lengths + [length]).sorted()
+}
+
+pub fn Mill.remove_length(edit self, length: Length) {
+  @lengths = @lengths.filter(other => other != length)
+}
