@@ -36,37 +36,141 @@ fn log_above(tree: Stem, mill: Mill, at: Size, length: Length) -> Log? {
   Log { from, length, wide, narrow, volume: liters(wide, narrow, u16(length)) }
 }
 
-// For each height, the most that can be had from the stem above a cut there.
-fn best_yields(tree: Stem, mill: Mill) -> List<Int> {
-  var yields = List.filled(tree.height + 1, 0)
-  for at in reverse 0..tree.height {
-    for length in mill.lengths {
-      log = log_above(tree, mill, at, length) else continue
-      yields[at] = max(yields[at], log.volume + yields[log.to()])
-    }
-  }
-
-  yields
-}
+// What a log is worth together with the best that can be cut above it.
+fn worth(log: Log, yields: [Int]) -> Int { log.volume + yields[log.to()] }
 
 // The log to cut at `at`. Of those that do equally well, it's the longest, to save a cut.
 fn best_log(tree: Stem, mill: Mill, yields: [Int], at: Size) -> Log? {
+  proved require yields.size == tree.height + 1
+  claim if result is some(log) {
+    mill.lengths.has(log.length) and log_above(tree, mill, at, log.length) == log
+  }
+
+  claim every length in mill.lengths {
+    if log_above(tree, mill, at, length) is some(other) {
+      result is some(log) and other.volume + yields[other.to()] <= log.volume + yields[log.to()]
+    }
+  }
+
   var best: Log? = none
   for length in mill.lengths {
     log = log_above(tree, mill, at, length) else continue
-    if log.volume + yields[log.to()] == yields[at] and length > (best?.length else 0) { best = log }
+    if best is some(rival)
+        and (worth(rival, yields), rival.length) >= (worth(log, yields), length) {
+      continue
+    }
+
+    best = log
   }
 
   best
 }
 
+// Whether the table is right at `at`: no log does better there, and one does as well.
+spec fn is_best_at(tree: Stem, mill: Mill, yields: [Int], at: Size) -> Bool {
+  none_better = every length in mill.lengths {
+    if log_above(tree, mill, at, length) is some(log) {
+      log.volume + yields[log.to()] <= yields[at]
+    }
+  }
+
+  one_as_good = any length in mill.lengths {
+    log_above(tree, mill, at, length) is some(log) and log.volume + yields[log.to()] == yields[at]
+  }
+
+  yields[at] >= 0 and none_better and (yields[at] == 0 or one_as_good)
+}
+
+// For each height, the most that can be had from the stem above a cut there.
+fn best_yields(tree: Stem, mill: Mill) -> List<Int> {
+  claim result.size == tree.height + 1
+  claim every at in 0..=tree.height { is_best_at(tree, mill, result, at) }
+
+  var yields = List.filled(tree.height + 1, 0)
+  for at in reverse 0..tree.height + 1 {
+    invariant yields.size == tree.height + 1
+    invariant every done in at..=tree.height { is_best_at(tree, mill, yields, done) }
+
+    yields[at] = best_log(tree, mill, yields, at).map(log => worth(log, yields)) else 0
+  }
+
+  yields
+}
+
+// The liters that come of cutting these lengths in turn, from a cut at `at` upward. It stops at
+// the first log that the mill wouldn't take.
+spec fn yield_of(tree: Stem, mill: Mill, at: Size, lengths: [Length]) -> Int {
+  length = lengths.first() else return 0
+  to = at + mill.trim + length
+  if not mill.lengths.has(length) or to > tree.height { return 0 }
+  if tree.diameter(to) < mill.minimum * microns_per_mm { return 0 }
+  liters(tree.diameter(to - length), tree.diameter(to), u16(length))
+    + yield_of(tree, mill, to, lengths[1..])
+}
+
+proof fn no_cut_beats_the_table(
+  tree: Stem,
+  mill: Mill,
+  yields: [Int],
+  at: Size,
+  lengths: [Length],
+) {
+  require yields.size == tree.height + 1 and at <= tree.height
+  require every from in 0..=tree.height { is_best_at(tree, mill, yields, from) }
+  claim yield_of(tree, mill, at, lengths) <= yields[at]
+
+  prove is_best_at(tree, mill, yields, at)
+
+  if lengths.first() is some(length) and log_above(tree, mill, at, length) is some(log) {
+    no_cut_beats_the_table(tree, mill, yields, log.to(), lengths[1..])
+  }
+}
+
+// Whether the log is what the stem really has at that place, and the mill takes it.
+spec fn is_true_log(tree: Stem, mill: Mill, log: Log) -> Bool {
+  mill.lengths.has(log.length)
+    and log.to() <= tree.height
+    and log.wide == tree.diameter(log.from)
+    and log.narrow == tree.diameter(log.to())
+    and log.narrow >= mill.minimum * microns_per_mm
+    and log.volume == liters(log.wide, log.narrow, u16(log.length))
+}
+
+// Where the saw is once the first `count` logs are off.
+spec fn cut_after(mill: Mill, logs: [Log], count: Int) -> Int {
+  if count == 0 { mill.stump } else { logs[count - 1].to() }
+}
+
 pub fn best_plan(tree: Stem, mill: Mill) -> Plan {
+  claim result.height == tree.height and result.stump == mill.stump
+  claim result.trim == result.logs.size * mill.trim
+  claim every log in result.logs { is_true_log(tree, mill, log) }
+
+  // No wood is sold twice, since each log begins one trim above the one before.
+  claim every i, log in result.logs { log.from == cut_after(mill, result.logs, i) + mill.trim }
+
+  // No other choice or order of lengths yields more.
+  claim every lengths: List<Length> { yield_of(tree, mill, mill.stump, lengths) <= result.volume() }
+
   yields = best_yields(tree, mill)
   var logs = List<Log>(), at: Size = mill.stump
   loop {
+    invariant at <= tree.height and at == cut_after(mill, logs, logs.size)
+    invariant at == mill.stump + logs.sum(log => log.length) + logs.size * mill.trim
+    invariant logs.sum(log => Int(log.volume)) + yields[at] == yields[mill.stump]
+    invariant every log in logs { is_true_log(tree, mill, log) }
+    invariant every i, log in logs { log.from == cut_after(mill, logs, i) + mill.trim }
+
+    prove is_best_at(tree, mill, yields, at)
     log = best_log(tree, mill, yields, at) else break
     logs.push(log)
     at = log.to()
+  }
+
+  prove every lengths: List<Length> {
+    yield_of(tree, mill, mill.stump, lengths) <= yields[mill.stump]
+  } by {
+    no_cut_beats_the_table(tree, mill, yields, mill.stump, lengths)
   }
 
   trim = logs.size * mill.trim
