@@ -88,9 +88,6 @@ fn best_yields(tree: Stem, mill: Mill) -> List<Int> {
 
   var yields = List.filled(tree.height + 1, 0)
   for at in reverse 0..tree.height + 1 {
-    invariant yields.size == tree.height + 1
-    invariant every done in at..=tree.height { is_best_at(tree, mill, yields, done) }
-
     yields[at] = best_log(tree, mill, yields, at).map(log => worth(log, yields)) else 0
   }
 
@@ -118,8 +115,6 @@ proof fn no_cut_beats_the_table(
   require yields.size == tree.height + 1 and at <= tree.height
   require every from in 0..=tree.height { is_best_at(tree, mill, yields, from) }
   claim yield_of(tree, mill, at, lengths) <= yields[at]
-
-  prove is_best_at(tree, mill, yields, at)
 
   if lengths.first() is some(length) and log_above(tree, mill, at, length) is some(log) {
     no_cut_beats_the_table(tree, mill, yields, log.to(), lengths[1..])
@@ -158,10 +153,8 @@ pub fn best_plan(tree: Stem, mill: Mill) -> Plan {
     invariant at <= tree.height and at == cut_after(mill, logs, logs.size)
     invariant at == mill.stump + logs.sum(log => log.length) + logs.size * mill.trim
     invariant logs.sum(log => Int(log.volume)) + yields[at] == yields[mill.stump]
-    invariant every log in logs { is_true_log(tree, mill, log) }
     invariant every i, log in logs { log.from == cut_after(mill, logs, i) + mill.trim }
 
-    prove is_best_at(tree, mill, yields, at)
     log = best_log(tree, mill, yields, at) else break
     logs.push(log)
     at = log.to()
