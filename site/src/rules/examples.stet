@@ -1,0 +1,31 @@
+// Surveys to start from.
+import ./mill { Mill }
+import ./sighting { Sighting }
+import ./stem { Trunk }
+import ./survey { Survey }
+
+// These are three views of one tree, which is about 27.5 m tall.
+pub table Example | label: Str            | sighting: Sighting {
+  uphill          | "From up the slope"   | level(2400, base: -140, top: 419)
+  downhill        | "From down the slope" | level(2400, base: 90, top: 525)
+  close           | "From too close"      | level(700, base: -140, top: 748)
+}
+
+fn level(distance: sighting.Distance, base: sighting.Angle, top: sighting.Angle) -> Sighting {
+  Sighting { distance, tape: :level, base, top }
+}
+
+pub const first_survey = Survey {
+  sighting: Example.uphill.sighting,
+  trunk: Trunk { girth: 1600, taper: 110, crown: 35 },
+  mill: Mill { lengths: [410, 470, 530], minimum: 180, trim: 10, stump: 30 },
+  error: 10,
+}
+
+pub table TaperPreset | label: Str | taper: stem.Taper {
+  slender             | "Slender"  | 70
+  average             | "Average"  | 110
+  stout               | "Stout"    | 170
+}
+
+expect Example.all.map(example => example.sighting.span()) == [2752, 2748, 2751]
