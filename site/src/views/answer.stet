@@ -1,0 +1,48 @@
+// The main figures, or the reason that there are none.
+import ../field_book
+import ../rules/figures { cubic_meters, meters }
+import ../rules/sighting { Problem, Sighting }
+import ../rules/survey { Appraisal, Survey }
+
+pub view Answer() {
+  <div class="answer">
+    match field_book.outcome {
+      :measured(appraisal) => <Figures appraisal={appraisal}/>
+      :refused(problem) => <NoTree problem={problem}/>
+    }
+  </div>
+}
+
+view Figures(appraisal: Appraisal) {
+  live plan = appraisal.plan
+
+  <dl>
+    <div><dt>"Height"</dt><dd id="height">{meters(@plan.height)}</dd></div>
+    <div><dt>"Usable volume"</dt><dd id="volume">{cubic_meters(@plan.volume())}</dd></div>
+    <div><dt>"Whole logs"</dt><dd id="log-count">"{@plan.logs.size}"</dd></div>
+  </dl>
+}
+
+fn explain(problem: Problem, span: Int) -> Text {
+  match problem {
+    :top_not_above_base => "The angle to the top has to be higher than the angle to the base. An angle below eye level takes a minus sign."
+    :too_short => "That makes the tree {meters(span)} tall, which doesn't pass chest height. Check the distance and the angles."
+    :too_tall => "That makes the tree over {sighting.max_height / 100} m tall, and no tree is. Check the distance and the angles."
+  }
+}
+
+view NoTree(problem: Problem) {
+  live read = field_book.survey.sighting
+
+  fn swap_angles() {
+    sighting = Sighting { ..@read, top: @read.base, base: @read.top }
+    field_book.change(Survey { ..field_book.survey, sighting })
+  }
+
+  <div class="alert warning" role="alert">
+    <p>{explain(problem, @read.span())}</p>
+    if @read.top < @read.base {
+      <button on.click={swap_angles()}>"Swap the angles"</button>
+    }
+  </div>
+}
