@@ -71,6 +71,13 @@ h2::before {
 .field:has(#entry-top) { --primary: var(--top-sight); accent-color: var(--top-sight) }
 .field:has(#entry-base) { --primary: var(--base-sight); accent-color: var(--base-sight) }
 
+/* A piece of the stem has the same color wherever it's drawn. */
+.piece { fill: var(--wood); stroke: light-dark(#5b3d1e, #241a0e); stroke-width: 0.7; stroke-linejoin: round }
+.piece.stump { --wood: light-dark(#6b4a2b, #8a6540) }
+.piece.log { --wood: #e5b469 }
+.piece.trim { --wood: #c8372d; stroke: var(--wood) }
+.piece.top { --wood: #a39b88 }
+
 @media (max-width: 56rem) {
   main { padding: 1rem 0.6rem 2rem }
   h1 { font-size: 1.6rem }

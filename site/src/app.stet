@@ -2,6 +2,7 @@
 import widgets/toasts
 import ./views/answer { Answer }
 import ./views/readings { Readings }
+import ./views/scene { Scene }
 
 view Page() {
   <main>
@@ -14,7 +15,7 @@ view Page() {
     <section aria-labelledby="sight">
       <h2 id="sight">"Sight the tree"</h2>
       <Readings/>
-      <div class="result"><Answer/></div>
+      <div class="result"><Answer/><Scene/></div>
     </section>
     <toasts.ToastList/>
   </main>

@@ -1,0 +1,111 @@
+// The drawing of the surveyor, the tree and the two sighting triangles.
+import ../drawing/camera { Camera, Corners, eye_height, scene_height, scene_width }
+import ../drawing/shapes { Point, arc, outline }
+import ../field_book
+import ../rules/figures { degrees, meters, signed }
+import ../rules/sighting { Sighting }
+import ./landscape { Backdrop, Ground, StandingTree, Surveyor }
+
+// The height's ruler stands clear of the crown.
+const ruler_offset = 76.0
+
+pub view Scene() {
+  live read = field_book.survey.sighting
+  live lens = Camera.fitting(@read)
+  live corners = @lens.corners(@read)
+  live stature = max(eye_height * @lens.scale, 34.0)
+
+  <figure>
+    <svg
+      id="scene"
+      viewBox="0 0 {scene_width} {scene_height}"
+      role="img"
+      aria-label="The sighting triangles"
+    >
+      <Backdrop/>
+      <Ground feet={@corners.eye.moved(0.0, @stature)} base={@corners.base}/>
+      <Triangle class="top" corners={@corners} to={@corners.top} angle={@read.top} radius={62.0}/>
+      <Triangle
+        class="base"
+        corners={@corners}
+        to={@corners.base}
+        angle={@read.base}
+        radius={48.0}
+      />
+      if field_book.appraisal is some(appraisal) {
+        <StandingTree appraisal={appraisal} base={@corners.base} scale={@lens.scale}/>
+        <Ruler read={@read} corners={@corners}/>
+      }
+      <Surveyor eye={@corners.eye} stature={@stature} angle={@read.top}/>
+      <Labels read={@read} corners={@corners}/>
+    </svg>
+    <figcaption>
+      if field_book.appraisal is not none { <Working read={@read}/> }
+    </figcaption>
+  </figure>
+}
+
+view Triangle(corners: Corners, to: Point, angle: Int, radius: F64, ...g) {
+  <g ...>
+    <polygon class="triangle" points={outline([corners.eye, corners.level, to])}/>
+    <path
+      class="line"
+      d={arc(corners.eye, angle, min(radius, (to.x - corners.eye.x) * radius / 160.0))}
+    />
+    <polyline class="line" points={outline([corners.eye, to])}/>
+  </g>
+}
+
+view Labels(read: Sighting, corners: Corners) {
+  live eye = corners.eye
+  live gap = corners.level.x - @eye.x
+  live top = @eye.toward(max(read.top, 0), min(76.0, @gap * 0.6)).moved(-4.0, -10.0)
+  live base = @eye.toward(min(read.base, 0), min(76.0, @gap * 0.4)).moved(0.0, 8.0)
+
+  <polyline class="eye-level" points={outline([@eye, corners.level])}/>
+  <text class="top" x={@top.x} y={@top.y} text-anchor="end">{signed(read.top, degrees)}</text>
+  <text class="base under" x={@base.x} y={@base.y} text-anchor="middle">
+    {signed(read.base, degrees)}
+  </text>
+  <text x={@eye.x + @gap * 0.62} y={@eye.y - 8.0} text-anchor="middle">
+    {meters(read.reach().round().to_int_clamped())}
+  </text>
+}
+
+// The height, and how far each end of the tree is from eye level.
+view Ruler(read: Sighting, corners: Corners) {
+  live top = corners.top.moved(ruler_offset, 0.0)
+  live base = corners.base.moved(ruler_offset, 0.0)
+
+  <path class="ruler" d="M{@top.write()} h-7 h14 h-7 V{@base.y} h-7 h14"/>
+  <text class="top" x={@top.x + 12.0} y={@top.y}>{signed(read.top_rise(), meters)}</text>
+  <text class="height" x={@top.x + 12.0} y={(@top.y + @base.y) / 2.0 + 7.0}>
+    {meters(read.span())}
+  </text>
+  <text class="base under" x={@top.x + 12.0} y={@base.y}>{signed(read.base_rise(), meters)}</text>
+}
+
+// The sum that gives the height, as it would be said aloud.
+view Working(read: Sighting) {
+  live top = read.top_rise()
+  live base = read.base_rise()
+
+  <p id="working">
+    if @top < 0 {
+      <b class="base">"{meters(-@base)} down to the base"</b>
+      " − "
+      <b class="top">"{meters(-@top)} down to the top"</b>
+    } else {
+      <b class="top">"{meters(@top)} up to the top"</b>
+      if @base > 0 {
+        " − "
+        <b class="base">"{meters(@base)} up to the base"</b>
+      } else {
+        " + "
+        <b class="base">"{meters(-@base)} down to the base"</b>
+      }
+    }
+    " = "
+    <b>{meters(read.span())}</b>
+  </p>
+}

@@ -1,0 +1,51 @@
+import test_tabs { BrowserTab, css, open_tab }
+import ../helpers { corners_of, sight }
+
+with test_tabs
+
+// The angle at the eye of one of the triangles, as it's drawn.
+fn drawn_angle(tab: BrowserTab, selector: Str) -> F64 {
+  [eye, level, target] = corners_of(tab, selector)[..] else panic("that's no triangle")
+  expect level.y == eye.y and level.x == target.x
+  (eye.y - target.y).atan2(target.x - eye.x).to_degrees()
+}
+
+test "the triangles are drawn at the true angles, and the tree stands between their tips" {
+  tab = open_tab("/")
+  (base, top) = each((-14.0, 41.9), (9.0, 52.5), (-40.0, -8.0))
+  sight(tab, "24", "{base}", "{top}")
+  expect drawn_angle(tab, "#scene .top .triangle").is_near(top, 0.05)
+  expect drawn_angle(tab, "#scene .base .triangle").is_near(base, 0.05)
+
+  ground = corners_of(tab, "#scene .piece.stump")[0].y
+  tip = corners_of(tab, "#scene .piece.top").map(point => point.y).min() else 0.0
+  expect ground == corners_of(tab, "#scene .base .triangle")[2].y
+  expect tip.is_near(corners_of(tab, "#scene .top .triangle")[2].y, 0.11)
+}
+
+test "the scene is labeled with the readings, and shows each log" {
+  tab = open_tab("/")
+  expect tab.texts(css("#scene text"))
+    == ["+21.54 m", "27.52 m", "−5.98 m", "+41.9°", "−14.0°", "24.00 m"]
+  expect tab.count(css("#scene .piece.log")) == 5
+  tab.click("Along the slope")
+  expect tab.texts(css("#scene text")).last() == "23.29 m"
+}
+
+test "the working adds a base that's below eye level, and subtracts one that's above" {
+  tab = open_tab("/")
+  sight(tab, "20", "-10", "45")
+  expect tab.texts(css("#working")) == ["20.00 m up to the top + 3.53 m down to the base = 23.53 m"]
+  sight(tab, "20", "10", "45")
+  expect tab.texts(css("#working")) == ["20.00 m up to the top − 3.53 m up to the base = 16.47 m"]
+  sight(tab, "20", "-45", "-10")
+  expect tab.texts(css("#working"))
+    == ["20.00 m down to the base − 3.53 m down to the top = 16.47 m"]
+}
+
+test "angles that make no tree are still drawn, without one" {
+  tab = open_tab("/")
+  sight(tab, "20", "30", "10")
+  expect drawn_angle(tab, "#scene .base .triangle").is_near(30.0, 0.05)
+  expect tab.count(css("#scene .piece, #working")) == 0
+}
