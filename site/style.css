@@ -67,6 +67,8 @@ h2::before {
 .field > .input { grid-area: 1 / 2 / 3 }
 .field > .input input { min-width: 0; text-align: end; font-variant-numeric: tabular-nums }
 .field > :nth-child(n + 4) { grid-column: 1 / -1; width: 100%; margin-top: 0.35rem }
+.field.wide { grid-template-columns: minmax(0, 1fr) }
+.field.wide > small { margin-bottom: 0.35rem }
 .field .segmented > button { flex: 1 }
 .field:has(#entry-top) { --primary: var(--top-sight); accent-color: var(--top-sight) }
 .field:has(#entry-base) { --primary: var(--base-sight); accent-color: var(--base-sight) }

@@ -1,6 +1,7 @@
 // A calculator for the timber in a standing tree.
 import widgets/toasts
 import ./views/answer { Answer }
+import ./views/mill_order { MillOrder }
 import ./views/readings { Readings }
 import ./views/scene { Scene }
 
@@ -16,6 +17,10 @@ view Page() {
       <h2 id="sight">"Sight the tree"</h2>
       <Readings/>
       <div class="result"><Answer/><Scene/></div>
+    </section>
+    <section aria-labelledby="cut">
+      <h2 id="cut">"Cut it for the mill"</h2>
+      <MillOrder/>
     </section>
     <toasts.ToastList/>
   </main>

@@ -28,4 +28,6 @@ pub table TaperPreset | label: Str | taper: stem.Taper {
   stout               | "Stout"    | 170
 }
 
+pub const usual_lengths: List<mill.Length> = [250, 300, 370, 400, 410, 470, 490, 500, 530, 600]
+
 expect Example.all.map(example => example.sighting.span()) == [2752, 2748, 2751]

@@ -21,16 +21,3 @@ pub type Lengths = List<Length> where it.size <= max_lengths
 
 pub data Mill { lengths: Lengths, minimum: Minimum, trim: Trim, stump: Stump }
 pub Mill is Json
-
-pub type Refusal = already_listed | list_full
-
-// The lengths are kept shortest first.
-pub fn Mill.add_length(edit self, length: Length) {
-  if @lengths.has(length) { fail Refusal.already_listed }
-  if @lengths.size == max_lengths { fail Refusal.list_full }
-  @lengths = (@lengths + [length]).sorted()
-}
-
-pub fn Mill.remove_length(edit self, length: Length) {
-  @lengths = @lengths.filter(other => other != length)
-}
