@@ -1,6 +1,7 @@
 // A calculator for the timber in a standing tree.
 import widgets/toasts
 import ./views/answer { Answer }
+import ./views/cut { Cut }
 import ./views/mill_order { MillOrder }
 import ./views/readings { Readings }
 import ./views/scene { Scene }
@@ -21,6 +22,7 @@ view Page() {
     <section aria-labelledby="cut">
       <h2 id="cut">"Cut it for the mill"</h2>
       <MillOrder/>
+      <div class="result"><Cut/></div>
     </section>
     <toasts.ToastList/>
   </main>

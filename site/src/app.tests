@@ -36,6 +36,14 @@ test "a usual taper can be picked, and then edited" {
   expect tab.attribute("Stout", "aria-pressed") == "false"
 }
 
+// 50.93 cm at 3 cm to the meter lasts for 16.97 m above chest height.
+test "a taper that leaves no wood below the top is pointed out" {
+  tab = open_tab("/")
+  expect not tab.has_text(css(".answer"), "narrows to nothing")
+  tab.type("Taper", "3")
+  expect tab.has_text(css(".answer"), "narrows to nothing 18.27 m up")
+}
+
 test "a slider moves its field and the answer" {
   tab = open_tab("/")
   tab.type("Angle to the top slider", "409")

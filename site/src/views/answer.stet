@@ -21,6 +21,11 @@ view Figures(appraisal: Appraisal) {
     <div><dt>"Usable volume"</dt><dd id="volume">{cubic_meters(@plan.volume())}</dd></div>
     <div><dt>"Whole logs"</dt><dd id="log-count">"{@plan.logs.size}"</dd></div>
   </dl>
+  if appraisal.tree.runs_out_at() is some(at) {
+    <p class="alert warning" role="alert">
+      "At this taper the trunk narrows to nothing {meters(at)} up, short of the top. Check the taper and the girth."
+    </p>
+  }
 }
 
 fn explain(problem: Problem, span: Int) -> Text {
