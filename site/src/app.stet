@@ -2,6 +2,7 @@
 import widgets/toasts
 import ./views/answer { Answer }
 import ./views/cut { Cut }
+import ./views/doubt { Cases, ErrorForm }
 import ./views/mill_order { MillOrder }
 import ./views/readings { Readings }
 import ./views/scene { Scene }
@@ -23,6 +24,11 @@ view Page() {
       <h2 id="cut">"Cut it for the mill"</h2>
       <MillOrder/>
       <div class="result"><Cut/></div>
+    </section>
+    <section aria-labelledby="doubt">
+      <h2 id="doubt">"Doubt the angles"</h2>
+      <ErrorForm/>
+      <div class="result"><Cases/></div>
     </section>
     <toasts.ToastList/>
   </main>

@@ -6,6 +6,7 @@ import storage
 import widgets/toasts
 import ./rules/entries { Entry }
 import ./rules/examples
+import ./rules/misreading
 import ./rules/survey { Survey }
 
 live saved = storage.slot("survey", examples.first_survey, on.outside_change: drop_draft())
@@ -18,6 +19,8 @@ var typing: (Entry, Text)? = none
 pub live survey = @draft else @saved.value
 pub live outcome = @survey.appraise()
 pub live appraisal = @outcome.appraisal()
+pub live cases = misreading.cases(@survey)
+pub live spread = misreading.spread(@cases)
 
 pub fn typed_in(entry: Entry) -> Text? {
   (field, text) = try @typing

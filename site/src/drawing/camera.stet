@@ -1,5 +1,5 @@
 // Fits a sighting into the scene. Both axes have the same scale, so the angles are drawn true.
-import ../rules/sighting { Sighting }
+import ../rules/sighting { Sighting, max_angle }
 import ./shapes { Point }
 
 pub const scene_width = 840.0
@@ -45,6 +45,12 @@ pub fn Camera.corners(self, sighting: Sighting) -> Corners {
     base: @at(sighting.reach(), F64(sighting.base_rise())),
     top: @at(sighting.reach(), F64(sighting.top_rise())),
   }
+}
+
+// Where a line of sight at another angle would cross the line of the trunk.
+pub fn Corners.crossing(self, angle: Int) -> Point {
+  radians = (F64(angle.clamp(-max_angle, max_angle)) / 10.0).to_radians()
+  @level.moved(0.0, -(@level.x - @eye.x) * radians.tan())
 }
 
 test "every sighting fits in the scene" (sighting: Sighting) {

@@ -64,8 +64,8 @@ pub fn Stem.runs_out_at(self) -> Int? {
 
 // The whole liters in a cone with its tip cut off, which is πL(a² + ab + b²)/12.
 pub fn liters(wide: Diameter, narrow: Diameter, length: u16) -> u32 {
-  square_mm = (wide * wide + wide * narrow + narrow * narrow) / 1_000_000
-  u32(square_mm * length * 355 / (113 * 12 * 100_000))
+  cubic_mm = (wide * wide + wide * narrow + narrow * narrow) * length / 100_000
+  u32(cubic_mm * 355 / (113 * 12 * 1_000_000))
 }
 
 // The wood in the whole stem, from the ground to the top.

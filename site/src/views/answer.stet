@@ -1,6 +1,7 @@
 // The main figures, or the reason that there are none.
 import ../field_book
-import ../rules/figures { cubic_meters, meters }
+import ../rules/figures { cubic_meters, decimal, degrees, meters }
+import ../rules/misreading { Range }
 import ../rules/sighting { Problem, Sighting }
 import ../rules/survey { Appraisal, Survey }
 
@@ -17,15 +18,40 @@ view Figures(appraisal: Appraisal) {
   live plan = appraisal.plan
 
   <dl>
-    <div><dt>"Height"</dt><dd id="height">{meters(@plan.height)}</dd></div>
-    <div><dt>"Usable volume"</dt><dd id="volume">{cubic_meters(@plan.volume())}</dd></div>
-    <div><dt>"Whole logs"</dt><dd id="log-count">"{@plan.logs.size}"</dd></div>
+    <div>
+      <dt>"Height"</dt>
+      <dd id="height">{meters(@plan.height)}</dd>
+      <Doubt range={field_book.spread?.height} places={2}/>
+    </div>
+    <div>
+      <dt>"Usable volume"</dt>
+      <dd id="volume">{cubic_meters(@plan.volume())}</dd>
+      <Doubt range={field_book.spread?.volume} places={3}/>
+    </div>
+    <div>
+      <dt>"Whole logs"</dt>
+      <dd id="log-count">"{@plan.logs.size}"</dd>
+      <Doubt range={field_book.spread?.logs} places={0}/>
+    </div>
   </dl>
   if appraisal.tree.runs_out_at() is some(at) {
     <p class="alert warning" role="alert">
       "At this taper the trunk narrows to nothing {meters(at)} up, short of the top. Check the taper and the girth."
     </p>
   }
+}
+
+view Doubt(range: Range?, places: Int) {
+  <dd class="doubt">
+    <b>
+      match range {
+        none => "Unsure"
+        some(known) if known.low == known.high => "No change"
+        some(known) => "{decimal(known.low, places)} to {decimal(known.high, places)}"
+      }
+    </b>
+    " with {degrees(field_book.survey.error)} of error"
+  </dd>
 }
 
 fn explain(problem: Problem, span: Int) -> Text {

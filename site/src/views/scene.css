@@ -7,6 +7,7 @@ figcaption b { font-weight: 600; white-space: nowrap }
 .base { color: var(--base-sight) }
 
 .triangle { fill: currentColor; opacity: 0.14 }
+.doubt { fill: currentColor; opacity: 0.3 }
 .line { fill: none; stroke: currentColor; stroke-width: 1.8 }
 .eye-level { stroke: currentColor; stroke-width: 1.2; stroke-dasharray: 6 4 }
 .ruler { fill: none; stroke: currentColor; stroke-width: 1.2 }

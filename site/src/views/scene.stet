@@ -46,8 +46,18 @@ pub view Scene() {
 }
 
 view Triangle(corners: Corners, to: Point, angle: Int, radius: F64, ...g) {
+  live error = field_book.survey.error
+
   <g ...>
     <polygon class="triangle" points={outline([corners.eye, corners.level, to])}/>
+    <polygon
+      class="doubt"
+      points={outline([
+        corners.eye,
+        corners.crossing(angle + @error),
+        corners.crossing(angle - @error),
+      ])}
+    />
     <path
       class="line"
       d={arc(corners.eye, angle, min(radius, (to.x - corners.eye.x) * radius / 160.0))}

@@ -23,6 +23,14 @@ test "the triangles are drawn at the true angles, and the tree stands between th
   expect tip.is_near(corners_of(tab, "#scene .top .triangle")[2].y, 0.11)
 }
 
+test "each line of sight has a wedge as wide as the error" {
+  tab = open_tab("/")
+  tab.type("Error in each angle", "3")
+  [eye, high, low] = corners_of(tab, "#scene .top .doubt")[..] else panic("that's no wedge")
+  expect (eye.y - high.y).atan2(high.x - eye.x).to_degrees().is_near(44.9, 0.05)
+  expect (eye.y - low.y).atan2(low.x - eye.x).to_degrees().is_near(38.9, 0.05)
+}
+
 test "the scene is labeled with the readings, and shows each log" {
   tab = open_tab("/")
   expect tab.texts(css("#scene text"))

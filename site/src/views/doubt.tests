@@ -1,0 +1,55 @@
+import test_tabs { css, open_tab }
+import ../helpers { sight }
+
+with test_tabs
+
+test "each of the nine cases shows its answer, and how that differs" {
+  tab = open_tab("/")
+  expect tab.texts(css("#cases h3")) == [
+    "Top +1.0° Base −1.0°", "Top +1.0° Base as read", "Top +1.0° Base +1.0°",
+    "Top as read Base −1.0°", "Top as read Base as read", "Top as read Base +1.0°",
+    "Top −1.0° Base −1.0°", "Top −1.0° Base as read", "Top −1.0° Base +1.0°",
+  ]
+  expect tab.texts(css("#cases .height")) == [
+    "28.73 m +1.21", "28.29 m +0.77", "27.84 m +0.32",
+    "27.96 m +0.44", "27.52 m", "27.07 m −0.45",
+    "27.22 m −0.30", "26.77 m −0.75", "26.33 m −1.19",
+  ]
+
+  // The third case's last log is 227.0003 liters, which is 226 with its diameters rounded down.
+  expect tab.texts(css("#cases .volume")) == [
+    "2.711 m³ +0.050", "2.704 m³ +0.043", "2.666 m³ +0.005",
+    "2.691 m³ +0.030", "2.661 m³", "2.646 m³ −0.015",
+    "2.654 m³ −0.007", "2.617 m³ −0.044", "2.608 m³ −0.053",
+  ]
+  expect tab.texts(css("#cases .logs"))[6..] == ["5 logs", "4 logs −1", "4 logs −1"]
+  expect tab.count(css("#cases li:last-child .piece.log")) == 4
+}
+
+test "the range is given beside the answer, and in a sentence" {
+  tab = open_tab("/")
+  expect tab.texts(css("dd.doubt")) == [
+    "26.33 to 28.73 with 1.0° of error",
+    "2.608 to 2.711 with 1.0° of error",
+    "4 to 5 with 1.0° of error",
+  ]
+  expect tab.texts(css("#verdict b"))
+    == ["1.19 m shorter", "1.21 m taller", "0.053 m³ less", "0.050 m³ more"]
+}
+
+// 24 m × (tan 42.0° + tan 14.1°) is 27.64 m, and 24 m × (tan 41.8° + tan 13.9°) is 27.40 m.
+test "a smaller error narrows the range" {
+  tab = open_tab("/")
+  tab.type("Error in each angle", "0.1")
+  ranges = tab.texts(css("dd.doubt"))
+  expect ranges[0] == "27.40 to 27.64 with 0.1° of error"
+  expect ranges[2] == "No change with 0.1° of error"
+}
+
+test "no range is given if the error could leave no tree" {
+  tab = open_tab("/")
+  sight(tab, "100", "0", "1.5")
+  expect tab.texts(css("dd.doubt b")) == ["Unsure", "Unsure", "Unsure"]
+  expect tab.has_text(css("#verdict"), "might make no tree at all")
+  expect tab.count(css("#cases p", text: "These angles make no tree.")) == 3
+}
