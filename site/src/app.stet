@@ -6,6 +6,7 @@ import ./views/doubt { Cases, ErrorForm }
 import ./views/mill_order { MillOrder }
 import ./views/readings { Readings }
 import ./views/scene { Scene }
+import ./views/toolbar { Toolbar }
 
 view Page() {
   <main>
@@ -14,6 +15,7 @@ view Page() {
         <h1>"Timber in a Standing Tree"</h1>
         <p>"Two angles, a distance and a girth, turned into whole logs."</p>
       </hgroup>
+      <Toolbar/>
     </header>
     <section aria-labelledby="sight">
       <h2 id="sight">"Sight the tree"</h2>

@@ -5,10 +5,10 @@ import ./stem { Trunk }
 import ./survey { Survey }
 
 // These are three views of one tree, which is about 27.5 m tall.
-pub table Example | label: Str            | sighting: Sighting {
-  uphill          | "From up the slope"   | level(2400, base: -140, top: 419)
-  downhill        | "From down the slope" | level(2400, base: 90, top: 525)
-  close           | "From too close"      | level(700, base: -140, top: 748)
+pub table Example | label: Str       | sighting: Sighting {
+  uphill          | "Base below eye" | level(2400, base: -140, top: 419)
+  downhill        | "Base above eye" | level(2400, base: 90, top: 525)
+  close           | "Too close"      | level(700, base: -140, top: 748)
 }
 
 fn level(distance: sighting.Distance, base: sighting.Angle, top: sighting.Angle) -> Sighting {

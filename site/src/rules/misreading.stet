@@ -34,7 +34,7 @@ pub fn cases(survey: Survey) -> List<Case> {
   misreadings.map(misreading => {
     sighting = misreading.apply(survey.sighting, survey.error)
       else return Case { misreading, appraisal: none }
-    Case { misreading, appraisal: Survey { ..survey, sighting }.appraise().appraisal() }
+    Case { misreading, appraisal: survey.sighted(sighting).appraise().appraisal() }
   })
 }
 

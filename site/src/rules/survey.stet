@@ -13,6 +13,9 @@ pub type AngleError = Int where 1 <= it <= max_error
 pub data Survey { sighting: Sighting, trunk: Trunk, mill: Mill, error: AngleError }
 pub Survey is Json
 
+// The same trunk and mill, with another sighting.
+pub fn Survey.sighted(self, sighting: Sighting) -> Survey { Survey { ..self, sighting } }
+
 pub data Appraisal { tree: Stem, plan: Plan }
 
 pub type Outcome = measured(Appraisal) | refused(sighting.Problem)

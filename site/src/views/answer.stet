@@ -3,7 +3,7 @@ import ../field_book
 import ../rules/figures { cubic_meters, decimal, degrees, meters }
 import ../rules/misreading { Range }
 import ../rules/sighting { Problem, Sighting }
-import ../rules/survey { Appraisal, Survey }
+import ../rules/survey { Appraisal }
 
 pub view Answer() {
   <div class="answer">
@@ -67,7 +67,7 @@ view NoTree(problem: Problem) {
 
   fn swap_angles() {
     sighting = Sighting { ..@read, top: @read.base, base: @read.top }
-    field_book.change(Survey { ..field_book.survey, sighting })
+    field_book.change(field_book.survey.sighted(sighting))
   }
 
   <div class="alert warning" role="alert">

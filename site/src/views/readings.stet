@@ -4,7 +4,6 @@ import ../rules/entries { Entry }
 import ../rules/examples { TaperPreset }
 import ../rules/figures
 import ../rules/sighting { Sighting, Tape }
-import ../rules/survey { Survey }
 import ./fields { NumberField, Slider }
 
 table describe_tape(tape: Tape) -> Str {
@@ -23,10 +22,8 @@ fn describe_angle(angle: Int) -> Str {
 }
 
 fn choose_tape(tape: Tape) {
-  field_book.change(Survey {
-    ..field_book.survey,
-    sighting: Sighting { ..field_book.survey.sighting, tape },
-  })
+  sighting = Sighting { ..field_book.survey.sighting, tape }
+  field_book.change(field_book.survey.sighted(sighting))
 }
 
 pub view Readings() {

@@ -1,0 +1,34 @@
+// The examples, and the buttons that take an edit back.
+import icons { Icon }
+import ../field_book
+import ../rules/examples { Example, first_survey }
+
+pub view Toolbar() {
+  <div class="toolbar">
+    <div class="segmented" role="group" aria-label="Example sightings">
+      for example in Example.all {
+        <button
+          aria-pressed={example.sighting == field_book.survey.sighting}
+          on.click={field_book.change(field_book.survey.sighted(example.sighting))}
+        >
+          {example.label}
+        </button>
+      }
+    </div>
+    <div class="history">
+      <button class="ghost" disabled={not field_book.can_undo} on.click={field_book.step_back()}>
+        <Icon name={icons.undo_2}/>"Undo"
+      </button>
+      <button class="ghost" disabled={not field_book.can_redo} on.click={field_book.step_forward()}>
+        <Icon name={icons.redo_2}/>"Redo"
+      </button>
+      <button
+        class="ghost"
+        disabled={field_book.survey == first_survey}
+        on.click={field_book.change(first_survey)}
+      >
+        "Start over"
+      </button>
+    </div>
+  </div>
+}
