@@ -3,13 +3,14 @@ import widgets/toasts
 import ./views/answer { Answer }
 import ./views/cut { Cut }
 import ./views/doubt { Cases, ErrorForm }
+import ./views/handles
 import ./views/mill_order { MillOrder }
 import ./views/readings { Readings }
 import ./views/scene { Scene }
 import ./views/toolbar { Toolbar }
 
 view Page() {
-  <main>
+  <main on.keydown.escape={handles.abandon()}>
     <header>
       <hgroup>
         <h1>"Timber in a Standing Tree"</h1>

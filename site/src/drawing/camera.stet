@@ -47,6 +47,27 @@ pub fn Camera.corners(self, sighting: Sighting) -> Corners {
   }
 }
 
+// Shrinks the view toward its middle, by just enough to keep the eye and the tree in it.
+pub fn Camera.drawn_back_for(self, sighting: Sighting) -> Camera {
+  middle = Point { x: scene_width / 2.0, y: scene_height / 2.0 }
+  corners = @corners(sighting)
+  var excess = 1.0
+  for point in [corners.eye.moved(0.0, 24.0), corners.eye, corners.base, corners.top] {
+    excess = max(excess, (point.x - middle.x).abs() / (middle.x - 30.0))
+    excess = max(excess, (point.y - middle.y).abs() / (middle.y - 14.0))
+  }
+
+  @blended(Camera { eye: middle, scale: 0.0 }, 1.0 - 1.0 / excess)
+}
+
+// The camera that's this share of the way to the other.
+pub fn Camera.blended(self, other: Camera, share: F64) -> Camera {
+  Camera {
+    eye: @eye.moved((other.eye.x - @eye.x) * share, (other.eye.y - @eye.y) * share),
+    scale: @scale + (other.scale - @scale) * share,
+  }
+}
+
 // Where a line of sight at another angle would cross the line of the trunk.
 pub fn Corners.crossing(self, angle: Int) -> Point {
   radians = (F64(angle.clamp(-max_angle, max_angle)) / 10.0).to_radians()

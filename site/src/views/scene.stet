@@ -1,9 +1,10 @@
 // The drawing of the surveyor, the tree and the two sighting triangles.
-import ../drawing/camera { Camera, Corners, eye_height, scene_height, scene_width }
+import ../drawing/camera { Corners, eye_height, scene_height, scene_width }
 import ../drawing/shapes { Point, arc, outline }
 import ../field_book
 import ../rules/figures { degrees, meters, signed }
 import ../rules/sighting { Sighting }
+import ./handles { Handles }
 import ./landscape { Backdrop, Ground, StandingTree, Surveyor }
 
 // The height's ruler stands clear of the crown.
@@ -11,9 +12,8 @@ const ruler_offset = 76.0
 
 pub view Scene() {
   live read = field_book.survey.sighting
-  live lens = Camera.fitting(@read)
-  live corners = @lens.corners(@read)
-  live stature = max(eye_height * @lens.scale, 34.0)
+  live corners = handles.lens.corners(@read)
+  live stature = max(eye_height * handles.lens.scale, 34.0)
 
   <figure>
     <svg
@@ -21,6 +21,10 @@ pub view Scene() {
       viewBox="0 0 {scene_width} {scene_height}"
       role="img"
       aria-label="The sighting triangles"
+      on.pointerdown={handles.begin(event)}
+      on.pointermove={handles.follow(event)}
+      on.pointerup={handles.finish(event)}
+      on.pointercancel={handles.abandon()}
     >
       <Backdrop/>
       <Ground feet={@corners.eye.moved(0.0, @stature)} base={@corners.base}/>
@@ -33,12 +37,14 @@ pub view Scene() {
         radius={48.0}
       />
       if field_book.appraisal is some(appraisal) {
-        <StandingTree appraisal={appraisal} base={@corners.base} scale={@lens.scale}/>
+        <StandingTree appraisal={appraisal} base={@corners.base} scale={handles.lens.scale}/>
         <Ruler read={@read} corners={@corners}/>
       }
       <Surveyor eye={@corners.eye} stature={@stature} angle={@read.top}/>
       <Labels read={@read} corners={@corners}/>
+      <Handles corners={@corners} stature={@stature}/>
     </svg>
+    <p class="tip">"Drag the surveyor, or either ring"</p>
     <figcaption>
       if field_book.appraisal is not none { <Working read={@read}/> }
     </figcaption>

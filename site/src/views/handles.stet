@@ -1,0 +1,90 @@
+// Dragging the surveyor, the top and the base.
+import ../drawing/camera { Camera, Corners, scene_width }
+import ../drawing/dragging { Drag, Grip }
+import ../drawing/shapes { Point }
+import ../field_book
+
+const settling_ms = 260.0
+
+var drag: Drag? = none
+
+// After a drag, the view glides from this camera to its usual one, and has this share still to go.
+var settling: (Camera, F64)? = none
+
+pub live lens: Camera = {
+  now = field_book.survey.sighting
+  if @drag is some(held) {
+    held.camera_for(now)
+  } else if @settling is some((from, share)) {
+    Camera.fitting(now).blended(from, share * share)
+  } else {
+    Camera.fitting(now)
+  }
+}
+
+// Which handle the press that's on its way to the scene began on.
+var pressed: Grip? = none
+
+fn point_of(event: PointerEvent) -> Point {
+  Point { x: event.x * scene_width / event.width, y: event.y * scene_width / event.width }
+}
+
+pub fn begin(event: PointerEvent) {
+  grip = replace(edit @pressed, none) else return
+  if @drag is not none or event.button != 0 { return }
+  field_book.keep_draft()
+  sighting = field_book.survey.sighting
+  @drag = Drag { grip, pointer: event.id, from: point_of(event), sighting, camera: @lens }
+}
+
+pub fn follow(event: PointerEvent) {
+  if @drag is some(held) and held.pointer == event.id {
+    sighting = held.sighting_at(point_of(event)) else return
+    field_book.preview(field_book.survey.sighted(sighting))
+  }
+}
+
+pub fn finish(event: PointerEvent) {
+  if @drag?.pointer != event.id { return }
+  field_book.keep_draft()
+  settle()
+}
+
+pub fn abandon() {
+  if @drag is none { return }
+  field_book.drop_draft()
+  settle()
+}
+
+action settle() {
+  restart if running
+
+  @settling = (@lens, 1.0)
+  @drag = none
+  if not Window.matches_media("(prefers-reduced-motion: reduce)") {
+    start = await Window.next_frame()
+    while @settling is some((from, share)) and share > 0.0 {
+      now = await Window.next_frame()
+      @settling = (from, max(0.0, 1.0 - (now - start) / settling_ms))
+    }
+  }
+
+  @settling = none
+}
+
+pub view Handles(corners: Corners, stature: F64) {
+  <Handle
+    grip={:eye}
+    at={corners.eye.moved(-stature * 0.06, stature * 0.45)}
+    radius={max(24.0, min(stature * 0.6, 40.0))}
+  />
+  <Handle grip={:base} at={corners.base} radius={9.0}/>
+  <Handle grip={:top} at={corners.top} radius={9.0}/>
+}
+
+view Handle(grip: Grip, at: Point, radius: F64) {
+  <g class="handle {grip.name}" class.held={@drag?.grip == grip} on.pointerdown={@pressed = grip}>
+    <circle class="reach" cx={at.x} cy={at.y} r={radius + 22.0}/>
+    <circle class="ring" cx={at.x} cy={at.y} r={radius}/>
+  </g>
+}

@@ -1,0 +1,107 @@
+import test_tabs { BrowserTab, css, open_tab, wait }
+import ../helpers { corners_of, sight }
+
+with test_tabs
+
+// With the base at eye level and the top at 45°, 21.6 m and the 1.6 m of the surveyor fill the
+// scene's 424 units. So the tree is 394.8 units tall, and as far away.
+const tree_units = 394.76
+
+fn open_scene() -> BrowserTab {
+  tab = open_tab("/")
+  tab.resize(1280, 1000)
+  sight(tab, "21.6", "0", "45")
+  tab
+}
+
+// Presses on a corner of the upper triangle, and moves the pointer without letting go.
+fn pull(tab: BrowserTab, grip: Grip, dx: F64, dy: F64) {
+  corner = corners_of(tab, "#scene .top .triangle")[
+    match grip {
+      :eye => 0
+      :base => 1
+      :top => 2
+    }
+  ]
+  tab.point_at(css("#scene"), corner.x, corner.y)
+  tab.pointer_down()
+  tab.point_at(css("#scene"), corner.x + dx, corner.y + dy)
+}
+
+fn readings(tab: BrowserTab) -> List<Text> {
+  [tab.value("Distance"), tab.value("Angle to the base"), tab.value("Angle to the top")]
+}
+
+test "dragging the top changes only its angle, as one step to undo" {
+  tab = open_scene()
+  pull(tab, :top, 30.0, tree_units / 2.0)
+  tab.pointer_up()
+  expect readings(tab) == ["21.6", "0", "26.6"]
+  tab.click("Undo")
+  expect readings(tab) == ["21.6", "0", "45"]
+}
+
+test "the base can be dragged above eye level" {
+  tab = open_scene()
+  pull(tab, :base, 0.0, -tree_units / 2.0)
+  expect readings(tab) == ["21.6", "26.6", "45"]
+  expect tab.texts(css("#height")) == ["10.78 m"]
+}
+
+test "when the surveyor is dragged, the tree stays put and the angles change" {
+  tab = open_scene()
+  top = corners_of(tab, "#scene .top .triangle")[2]
+  pull(tab, :eye, 0.0, -tree_units / 2.0)
+  expect readings(tab) == ["21.6", "-26.6", "26.6"]
+  now = corners_of(tab, "#scene .top .triangle")[2]
+  expect now.x.is_near(top.x, 1.0) and now.y.is_near(top.y, 1.0)
+
+  // Once she's let go, the tree grows to fill the scene again.
+  tab.pointer_up()
+  wait(1s)
+  expect corners_of(tab, "#scene .base .triangle")[2].y == 464.0
+}
+
+test "the surveyor stays in view when she's dragged far down the slope" {
+  tab = open_scene()
+  pull(tab, :eye, 0.0, tree_units / 2.0)
+  expect readings(tab) == ["21.6", "26.6", "56.3"]
+  expect corners_of(tab, "#scene .top .triangle")[0].y < 500.0
+}
+
+test "the top can't be dragged through the ground" {
+  tab = open_scene()
+  pull(tab, :top, 0.0, tree_units + 40.0)
+  tab.pointer_up()
+  expect readings(tab) == ["21.6", "0", "45"]
+}
+
+test "Escape calls off a drag, and the rest of it does nothing" {
+  tab = open_scene()
+  pull(tab, :top, 0.0, 100.0)
+  tab.press("escape")
+  tab.point_at(css("#scene"), 400.0, 300.0)
+  tab.pointer_up()
+  expect readings(tab) == ["21.6", "0", "45"]
+}
+
+test "a drag on the scenery does nothing" {
+  tab = open_scene()
+  tab.point_at(css("#scene"), 100.0, 100.0)
+  tab.pointer_down()
+  tab.point_at(css("#scene"), 200.0, 300.0)
+  tab.pointer_up()
+  expect readings(tab) == ["21.6", "0", "45"]
+}
+
+test "a second finger doesn't take over a drag" {
+  tab = open_scene()
+  [eye, _, top] = corners_of(tab, "#scene .top .triangle")[..] else panic("that's no triangle")
+  tab.finger_down(css("#scene"), top.x, top.y)
+  tab.finger_down(css("#scene"), eye.x, eye.y, finger: 2)
+  tab.finger_move(css("#scene"), eye.x, eye.y - 100.0, finger: 2)
+  tab.finger_up(finger: 2)
+  tab.finger_move(css("#scene"), top.x, top.y + tree_units / 2.0)
+  tab.finger_up()
+  expect readings(tab) == ["21.6", "0", "26.6"]
+}
