@@ -12,7 +12,7 @@ pub const max_distance = 20_000
 pub const max_angle = 899
 
 // Rises are worked out in micrometers, so that the height is rounded only once.
-const microns_per_cm = 10_000
+pub const microns_per_cm = 10_000
 
 pub type Angle = Int where -max_angle <= it <= max_angle
 pub type Distance = Int where min_distance <= it <= max_distance
@@ -47,7 +47,9 @@ fn climb(reach: F64, angle: Angle) -> Int {
 fn nearest_cm(microns: Int) -> Int { (microns + microns_per_cm / 2).floor_div(microns_per_cm) }
 
 // How far the top is above the base. It's negative if the angles are the wrong way round.
-pub fn Sighting.span(self) -> Int { nearest_cm(climb(@reach(), @top) - climb(@reach(), @base)) }
+pub fn Sighting.span(self) -> Int { nearest_cm(@span_in_microns()) }
+
+pub fn Sighting.span_in_microns(self) -> Int { climb(@reach(), @top) - climb(@reach(), @base) }
 
 pub fn Sighting.base_rise(self) -> Int { nearest_cm(climb(@reach(), @base)) }
 

@@ -5,10 +5,14 @@ import ../field_book
 import ../rules/bucking { Plan }
 import ../rules/figures { cubic_meters, degrees, meters, signed }
 import ../rules/misreading { Case, Slip, Spread, as_read }
+import ../rules/standing
 import ../rules/survey { Appraisal }
 import ./fields { NumberField, Slider }
+import ./standing_chart { StandingChart }
 
 pub view ErrorForm() {
+  live advice = standing.advise(field_book.survey.sighting, field_book.survey.error)
+
   <div class="form">
     <NumberField
       entry={:error}
@@ -24,6 +28,7 @@ pub view ErrorForm() {
         </p>
       }
     }
+    if @advice is some(found) { <StandingChart advice={found}/> }
   </div>
 }
 
