@@ -6,7 +6,7 @@ const main_figures = "#height, #volume, #log-count"
 
 test "the first visit shows a tree that's already measured" {
   tab = open_tab("/")
-  expect tab.texts(css(main_figures)) == ["27.52 m", "2.661 m³", "5"]
+  expect tab.texts(css(main_figures)) == ["27.52 m", "2.695 m³", "5"]
   expect tab.is_visible("50.9 cm across, 1.3 m up")
 }
 
@@ -30,9 +30,9 @@ test "the distance can be taken along the slope" {
 test "a usual taper can be picked, and then edited" {
   tab = open_tab("/")
   tab.click("Stout")
-  expect tab.value("Taper") == "1.7" and tab.texts(css("#volume")) == ["2.062 m³"]
+  expect tab.value("Taper") == "1.7" and tab.texts(css("#volume")) == ["2.107 m³"]
   tab.type("Taper", "1,25")
-  expect tab.texts(css("#volume")) == ["2.490 m³"]
+  expect tab.texts(css("#volume")) == ["2.527 m³"]
   expect tab.attribute("Stout", "aria-pressed") == "false"
 }
 
@@ -48,7 +48,7 @@ test "a slider moves its field and the answer" {
   tab = open_tab("/")
   tab.type("Angle to the top slider", "409")
   expect tab.value("Angle to the top") == "40.9"
-  expect tab.texts(css(main_figures)) == ["26.77 m", "2.617 m³", "4"]
+  expect tab.texts(css(main_figures)) == ["26.77 m", "2.653 m³", "5"]
 }
 
 test "a refused number leaves the survey as it was before the typing began" {

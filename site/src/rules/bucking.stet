@@ -4,7 +4,7 @@
 // narrow end that's judged here is the very end that the saw leaves.
 import ./mill { Length, Mill }
 import ./sighting { Height }
-import ./stem { Diameter, Stem, liters, microns_per_mm }
+import ./stem { Diameter, Stem, microns_per_mm }
 
 // `from` is the height of the wide end above the base, in centimeters.
 pub data Log { from: Size, length: Length, wide: Diameter, narrow: Diameter, volume: u32 }
@@ -33,7 +33,7 @@ fn log_above(tree: Stem, mill: Mill, at: Size, length: Length) -> Log? {
   if from + length > tree.height { return none }
   (wide, narrow) = (tree.diameter(from), tree.diameter(from + length))
   if narrow < mill.minimum * microns_per_mm { return none }
-  Log { from, length, wide, narrow, volume: liters(wide, narrow, u16(length)) }
+  Log { from, length, wide, narrow, volume: tree.liters(from, from + length) }
 }
 
 // What a log is worth together with the best that can be cut above it.
@@ -101,8 +101,7 @@ spec fn yield_of(tree: Stem, mill: Mill, at: Size, lengths: [Length]) -> Int {
   to = at + mill.trim + length
   if not mill.lengths.has(length) or to > tree.height { return 0 }
   if tree.diameter(to) < mill.minimum * microns_per_mm { return 0 }
-  liters(tree.diameter(to - length), tree.diameter(to), u16(length))
-    + yield_of(tree, mill, to, lengths[1..])
+  tree.liters(to - length, to) + yield_of(tree, mill, to, lengths[1..])
 }
 
 proof fn no_cut_beats_the_table(
@@ -128,7 +127,7 @@ spec fn is_true_log(tree: Stem, mill: Mill, log: Log) -> Bool {
     and log.wide == tree.diameter(log.from)
     and log.narrow == tree.diameter(log.to())
     and log.narrow >= mill.minimum * microns_per_mm
-    and log.volume == liters(log.wide, log.narrow, u16(log.length))
+    and log.volume == tree.liters(log.from, log.to())
 }
 
 // Where the saw is once the first `count` logs are off.

@@ -52,7 +52,7 @@ fn most_by_search(tree: Stem, mill: Mill, at: Int) -> Int {
   for length in mill.lengths {
     top = at + mill.trim + length
     if top <= tree.height and tree.diameter(top) >= mill.minimum * 1000 {
-      here = liters(tree.diameter(top - length), tree.diameter(top), u16(length))
+      here = tree.liters(top - length, top)
       most = max(most, here + most_by_search(tree, mill, top))
     }
   }

@@ -18,7 +18,7 @@ fn level(distance: sighting.Distance, base: sighting.Angle, top: sighting.Angle)
 pub const first_survey = Survey {
   sighting: Example.uphill.sighting,
   trunk: Trunk { girth: 1600, taper: 110, crown: 35 },
-  mill: Mill { lengths: [410, 470, 530], minimum: 180, trim: 10, stump: 30 },
+  mill: Mill { lengths: [410, 470, 530], minimum: 140, trim: 10, stump: 30 },
   error: 10,
 }
 

@@ -12,7 +12,7 @@ test "each angle is moved each way, and the stem is cut afresh" {
     == [2873, 2829, 2784, 2796, 2752, 2707, 2722, 2677, 2633]
   expect spread(cases(first_survey)) == Spread {
     height: Range { low: 2633, high: 2873 },
-    volume: Range { low: 2608, high: 2711 },
+    volume: Range { low: 2634, high: 2761 },
     logs: Range { low: 4, high: 5 },
   }
 }

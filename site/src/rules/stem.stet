@@ -62,16 +62,20 @@ pub fn Stem.runs_out_at(self) -> Int? {
   if at < @height { at } else { none }
 }
 
-// The whole liters in a cone with its tip cut off, which is πL(a² + ab + b²)/12.
-pub fn liters(wide: Diameter, narrow: Diameter, length: u16) -> u32 {
-  cubic_mm = (wide * wide + wide * narrow + narrow * narrow) * length / 100_000
-  u32(cubic_mm * 355 / (113 * 12 * 1_000_000))
+// The cubic millimeters in a cone with its tip cut off, which is πL(a² + ab + b²)/12.
+fn cone(wide: Diameter, narrow: Diameter, length: u16) -> Int {
+  (wide * wide + wide * narrow + narrow * narrow) * length / 100_000 * 355 / (113 * 12)
+}
+
+// The whole liters between two heights. A length that reaches into the crown is two cones.
+pub fn Stem.liters(self, from: Size, to: Size) -> u32 {
+  require from <= to <= @height
+
+  bend = @crown_base().clamp(from, to)
+  below = cone(@diameter(from), @diameter(bend), u16(bend - from))
+  above = cone(@diameter(bend), @diameter(to), u16(to - bend))
+  u32((below + above) / 1_000_000)
 }
 
 // The wood in the whole stem, from the ground to the top.
-pub fn Stem.volume(self) -> Int {
-  top = @runs_out_at() else @height
-  crown_base = min(@crown_base(), top)
-  Int(liters(@diameter(0), @diameter(crown_base), u16(crown_base)))
-    + liters(@diameter(crown_base), @diameter(top), u16(top - crown_base))
-}
+pub fn Stem.volume(self) -> Int { @liters(0, @runs_out_at() else @height) }

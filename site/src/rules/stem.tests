@@ -27,12 +27,16 @@ test "the stem never thickens on the way up" (tree: Stem, step: u16) {
 }
 
 // A cylinder 40 cm across and 5 m long holds 628.3 liters, and a cone holds a third of that.
-expect liters(400_000, 400_000, 500) == 628
-expect liters(400_000, 0, 500) == 209
-expect liters(400_000, 300_000, 500) == 484
+expect cone(400_000, 400_000, 500) / 1_000_000 == 628
+expect cone(400_000, 0, 500) / 1_000_000 == 209
+expect cone(400_000, 300_000, 500) / 1_000_000 == 484
 
-// From 46.5 to 34.5 cm over 12 m is 1,557 liters, and the cone of 8 m above it is 249.
+// From 46.5 to 34.5 cm over 12 m is 1,557.2 liters, and the cone of 8 m above it is 249.3.
 expect stem(2000, 100, 40).volume() == 1806
+
+// From 36.5 to 34.5 cm over 2 m is 198.0 liters, and on to 25.875 cm over 2 m more is 144.1. One
+// cone between the two ends would hold only 308.
+expect stem(2000, 100, 40).liters(1000, 1400) == 342
 
 fn square_cm(diameter: F64) -> F64 { 3.141592653589793 * (diameter / 20_000.0).powi(2) }
 
@@ -43,8 +47,8 @@ test "the whole stem's volume agrees with Simpson's rule, a centimeter at a time
     total += (square_cm(low) + 4.0 * square_cm((low + high) / 2.0) + square_cm(high)) / 6000.0
   }
 
-  // Each of the stem's two parts is rounded down to a liter.
-  expect F64(tree.volume()).is_near(total, 2.1 + total / 10_000.0)
+  // The volume is rounded down to a liter.
+  expect F64(tree.volume()).is_near(total, 1.1 + total / 10_000.0)
 }
 
 // Here the wood ends at 1574.03 cm. Taking it to the next whole centimeter would add 5 liters.

@@ -7,32 +7,32 @@ test "each log is listed with its place, its ends and its volume" {
   tab = open_tab("/")
   expect tab.texts(css("td")).chunks(6).list().map(row => row.join(" | ")) == [
     "Log 1 | 4.70 m | 0.40 to 5.10 m | 51.9 cm | 46.7 cm | 0.899 m³",
-    "Log 2 | 4.10 m | 5.20 to 9.30 m | 46.6 cm | 42.1 cm | 0.634 m³",
-    "Log 3 | 4.10 m | 9.40 to 13.50 m | 42.0 cm | 37.5 cm | 0.509 m³",
-    "Log 4 | 4.10 m | 13.60 to 17.70 m | 37.3 cm | 32.8 cm | 0.398 m³",
-    "Log 5 | 4.10 m | 17.80 to 21.90 m | 32.7 cm | 19.0 cm | 0.221 m³",
+    "Log 2 | 5.30 m | 5.20 to 10.50 m | 46.6 cm | 40.8 cm | 0.797 m³",
+    "Log 3 | 4.10 m | 10.60 to 14.70 m | 40.6 cm | 36.1 cm | 0.476 m³",
+    "Log 4 | 4.10 m | 14.80 to 18.90 m | 36.0 cm | 29.2 cm | 0.363 m³",
+    "Log 5 | 4.10 m | 19.00 to 23.10 m | 28.9 cm | 14.9 cm | 0.160 m³",
   ]
-  expect tab.has_text(css("#total"), "2.661 m³ in all, of the 2.854 m³ in the stem.")
+  expect tab.has_text(css("#total"), "2.695 m³ in all, of the 2.854 m³ in the stem.")
 }
 
 test "the stump, logs, trim and top are shown adding up to the height" {
   tab = open_tab("/")
   expect tab.texts(css("#account dt")) == ["Stump", "Logs", "Trim", "Leftover top", "Height"]
-  expect tab.texts(css("#account dd")) == ["30 cm", "2,110 cm", "50 cm", "562 cm", "2,752 cm"]
+  expect tab.texts(css("#account dd")) == ["30 cm", "2,230 cm", "50 cm", "442 cm", "2,752 cm"]
 }
 
 test "the felled stem is drawn to scale, with each narrow end marked" {
   tab = open_tab("/")
-  expect tab.texts(css("#felled .end")) == ["46.7 cm", "42.1 cm", "37.5 cm", "32.8 cm", "19.0 cm"]
+  expect tab.texts(css("#felled .end")) == ["46.7 cm", "40.8 cm", "36.1 cm", "29.2 cm", "14.9 cm"]
   expect tab.texts(css("#felled .tick")) == ["0", "5 m", "10 m", "15 m", "20 m", "25 m"]
 
-  // The top begins 21.90 m along, where the stem is 19.07 cm across. At the ground it's 52.36 cm.
+  // The top begins 23.10 m along, where the stem is 15.00 cm across. At the ground it's 52.36 cm.
   top = corners_of(tab, "#felled .piece.top")[0]
-  expect top.x.is_near(16.0 + 800.0 * 21.9 / 27.52, 0.1)
-  expect top.y.is_near(84.0 - 50.0 * 19.07 / 52.36, 0.1)
+  expect top.x.is_near(16.0 + 800.0 * 23.1 / 27.52, 0.1)
+  expect top.y.is_near(84.0 - 50.0 * 15.00 / 52.36, 0.1)
 
-  // The minimum of 18 cm is 17.19 units from the middle.
-  expect tab.attribute(css("#felled path.minimum"), "d")?.starts_with("M16.0,66.8 ") == true
+  // The minimum of 14 cm is 13.37 units from the middle.
+  expect tab.attribute(css("#felled path.minimum"), "d")?.starts_with("M16.0,70.6 ") == true
 }
 
 test "a log goes as soon as the minimum passes its narrow end" {

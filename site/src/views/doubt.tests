@@ -15,14 +15,12 @@ test "each of the nine cases shows its answer, and how that differs" {
     "27.96 m +0.44", "27.52 m", "27.07 m −0.45",
     "27.22 m −0.30", "26.77 m −0.75", "26.33 m −1.19",
   ]
-
-  // The third case's last log is 227.0003 liters, which is 226 with its diameters rounded down.
   expect tab.texts(css("#cases .volume")) == [
-    "2.711 m³ +0.050", "2.704 m³ +0.043", "2.666 m³ +0.005",
-    "2.691 m³ +0.030", "2.661 m³", "2.646 m³ −0.015",
-    "2.654 m³ −0.007", "2.617 m³ −0.044", "2.608 m³ −0.053",
+    "2.761 m³ +0.066", "2.735 m³ +0.040", "2.706 m³ +0.011",
+    "2.723 m³ +0.028", "2.695 m³", "2.664 m³ −0.031",
+    "2.683 m³ −0.012", "2.653 m³ −0.042", "2.634 m³ −0.061",
   ]
-  expect tab.texts(css("#cases .logs"))[6..] == ["5 logs", "4 logs −1", "4 logs −1"]
+  expect tab.texts(css("#cases .logs"))[6..] == ["5 logs", "5 logs", "4 logs −1"]
   expect tab.count(css("#cases li:last-child .piece.log")) == 4
 }
 
@@ -30,11 +28,11 @@ test "the range is given beside the answer, and in a sentence" {
   tab = open_tab("/")
   expect tab.texts(css("dd.doubt")) == [
     "26.33 to 28.73 with 1.0° of error",
-    "2.608 to 2.711 with 1.0° of error",
+    "2.634 to 2.761 with 1.0° of error",
     "4 to 5 with 1.0° of error",
   ]
   expect tab.texts(css("#verdict b"))
-    == ["1.19 m shorter", "1.21 m taller", "0.053 m³ less", "0.050 m³ more"]
+    == ["1.19 m shorter", "1.21 m taller", "0.061 m³ less", "0.066 m³ more"]
 }
 
 // 24 m × (tan 42.0° + tan 14.1°) is 27.64 m, and 24 m × (tan 41.8° + tan 13.9°) is 27.40 m.

@@ -22,7 +22,7 @@ test "lengths can be typed, picked and removed, and the yield follows" {
   tab.press("escape")
   tab.click("Remove: 4.70 m")
   expect listed(tab) == ["2.15 m", "4.10 m", "5.30 m", "6.00 m"]
-  expect yield(tab) == ["2.683 m³", "4"]
+  expect yield(tab) == ["2.709 m³", "4"]
 }
 
 test "a length that's out of range or already listed isn't added" {
