@@ -42,7 +42,7 @@ main > section {
   background: var(--sheet);
 }
 
-h2 { grid-area: title; display: flex; gap: 0.6rem; align-items: center; font-size: 1.35rem }
+h2 { grid-area: title; display: flex; gap: 0.6rem; align-items: center; font: 700 1.45rem var(--font-heading) }
 
 h2::before {
   counter-increment: step;
@@ -70,8 +70,8 @@ h2::before {
 .field.wide { grid-template-columns: minmax(0, 1fr) }
 .field.wide > small { margin-bottom: 0.35rem }
 .field .segmented > button { flex: 1 }
-.field:has(#entry-top) { --primary: var(--top-sight); accent-color: var(--top-sight) }
-.field:has(#entry-base) { --primary: var(--base-sight); accent-color: var(--base-sight) }
+label[for="entry-top"] { color: var(--top-sight) }
+label[for="entry-base"] { color: var(--base-sight) }
 
 /* A piece of the stem has the same color wherever it's drawn. */
 .piece { fill: var(--wood); stroke: light-dark(#5b3d1e, #241a0e); stroke-width: 0.7; stroke-linejoin: round }
@@ -85,7 +85,10 @@ h2::before {
   h1 { font-size: 1.6rem }
 
   main > section {
-    grid-template: "title" "result" "form" / minmax(0, 1fr);
+    grid-template: "title" "form" "result" / minmax(0, 1fr);
     padding: 0.9rem;
   }
+
+  /* The tree is the first thing that a phone shows. */
+  main > section:first-of-type { grid-template-areas: "title" "result" "form" }
 }

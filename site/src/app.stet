@@ -4,6 +4,7 @@ import ./views/answer { Answer }
 import ./views/cut { Cut }
 import ./views/doubt { Cases, ErrorForm }
 import ./views/handles
+import ./views/method { Method }
 import ./views/mill_order { MillOrder }
 import ./views/readings { Readings }
 import ./views/scene { Scene }
@@ -33,6 +34,7 @@ view Page() {
       <ErrorForm/>
       <div class="result"><Cases/></div>
     </section>
+    <Method/>
     <toasts.ToastList/>
   </main>
 }

@@ -39,9 +39,9 @@ test "a usual taper can be picked, and then edited" {
 // 50.93 cm at 3 cm to the meter lasts for 16.97 m above chest height.
 test "a taper that leaves no wood below the top is pointed out" {
   tab = open_tab("/")
-  expect not tab.has_text(css(".answer"), "narrows to nothing")
+  expect not tab.has_text(css("main"), "narrows to nothing")
   tab.type("Taper", "3")
-  expect tab.has_text(css(".answer"), "narrows to nothing 18.27 m up")
+  expect tab.has_text(css("main"), "narrows to nothing 18.27 m up")
 }
 
 test "a slider moves its field and the answer" {
@@ -113,4 +113,11 @@ test "saved text that breaks a limit is never used" {
   expect tab.texts(css("#height")) == ["13.76 m"]
   tab.reload()
   expect tab.texts(css("#height")) == ["27.52 m"]
+}
+
+test "the page fits a phone" {
+  tab = open_tab("/")
+  tab.resize(360, 740)
+  expect not tab.overflows_horizontally(css("html"))
+  expect not tab.overflows_horizontally(css(".logs"))
 }

@@ -10,7 +10,7 @@ pub const eye_height = 160.0
 
 // The margins leave room for the crown and the labels.
 const left_margin = 90.0
-const right_margin = 190.0
+const right_margin = 210.0
 const top_margin = 40.0
 const bottom_margin = 56.0
 

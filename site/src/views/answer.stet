@@ -34,11 +34,6 @@ view Figures(appraisal: Appraisal) {
       <Doubt range={field_book.spread?.logs} places={0}/>
     </div>
   </dl>
-  if appraisal.tree.runs_out_at() is some(at) {
-    <p class="alert warning" role="alert">
-      "At this taper the trunk narrows to nothing {meters(at)} up, short of the top. Check the taper and the girth."
-    </p>
-  }
 }
 
 view Doubt(range: Range?, places: Int) {

@@ -57,7 +57,7 @@ Row is fields.Fields
 
 fn row_for(index: Int, log: Log) -> Row {
   Row {
-    number: "Log {index + 1}",
+    number: "{index + 1}",
     length: meters(log.length),
     place: "{figures.decimal(log.from, 2)} to {meters(log.to())}",
     wide: across(log.wide),
@@ -68,7 +68,7 @@ fn row_for(index: Int, log: Log) -> Row {
 
 // The logs stay in the order that they're cut, so no column sorts.
 const columns: List<data_table.Column> = [
-  data_table.column("number", "From the stump", sortable: false),
+  data_table.column("number", "Log", sortable: false),
   data_table.column("length", "Length", sortable: false, numeric: true),
   data_table.column("place", "Up the stem", sortable: false, numeric: true),
   data_table.column("wide", "Wide end", sortable: false, numeric: true),
@@ -78,7 +78,8 @@ const columns: List<data_table.Column> = [
 
 view LogTable(logs: [Log]) {
   live rows = List.filled_by(logs.size, i => row_for(i, logs[i]))
-  live table = data_table.table(@rows, row => row.number, columns, is_paged: false)
+  live table = data_table.table(@rows, row => row.number, columns)
 
-  <data_table.Table table={@table} label="Logs" style.max-height="32rem"/>
+  <data_table.Table table={@table} label="Logs" cards={false} class="logs"/>
+  if @table.page_count > 1 { <data_table.Footer table={@table}/> }
 }

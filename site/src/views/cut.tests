@@ -6,11 +6,11 @@ with test_tabs
 test "each log is listed with its place, its ends and its volume" {
   tab = open_tab("/")
   expect tab.texts(css("td")).chunks(6).list().map(row => row.join(" | ")) == [
-    "Log 1 | 4.70 m | 0.40 to 5.10 m | 51.9 cm | 46.7 cm | 0.899 m³",
-    "Log 2 | 5.30 m | 5.20 to 10.50 m | 46.6 cm | 40.8 cm | 0.797 m³",
-    "Log 3 | 4.10 m | 10.60 to 14.70 m | 40.6 cm | 36.1 cm | 0.476 m³",
-    "Log 4 | 4.10 m | 14.80 to 18.90 m | 36.0 cm | 29.2 cm | 0.363 m³",
-    "Log 5 | 4.10 m | 19.00 to 23.10 m | 28.9 cm | 14.9 cm | 0.160 m³",
+    "1 | 4.70 m | 0.40 to 5.10 m | 51.9 cm | 46.7 cm | 0.899 m³",
+    "2 | 5.30 m | 5.20 to 10.50 m | 46.6 cm | 40.8 cm | 0.797 m³",
+    "3 | 4.10 m | 10.60 to 14.70 m | 40.6 cm | 36.1 cm | 0.476 m³",
+    "4 | 4.10 m | 14.80 to 18.90 m | 36.0 cm | 29.2 cm | 0.363 m³",
+    "5 | 4.10 m | 19.00 to 23.10 m | 28.9 cm | 14.9 cm | 0.160 m³",
   ]
   expect tab.has_text(css("#total"), "2.695 m³ in all, of the 2.854 m³ in the stem.")
 }
@@ -55,4 +55,17 @@ test "the page says why else there may be no logs" {
   expect tab.is_visible("Add a length that the mill will take.")
   sight(tab, "4", "0", "0")
   expect tab.is_visible("There's nothing to cut until the sighting makes a tree.")
+}
+
+test "a long list of logs is in pages, and comes back when it gets short" {
+  tab = open_tab("/")
+  sight(tab, "40", "0", "45")
+  tab.type("Log lengths", "1")
+  tab.press("enter")
+  for length in ["4.10", "4.70", "5.30"] { tab.click("Remove: {length} m") }
+  expect tab.texts(css("#log-count")) == ["28"]
+  tab.click("Next page")
+  expect tab.texts(css("td:first-child")) == ["26", "27", "28"]
+  tab.type("Minimum narrow end", "49")
+  expect tab.texts(css("td:first-child")) == ["1", "2"]
 }

@@ -6,10 +6,10 @@ ul { display: grid; grid-template-columns: repeat(3, minmax(0, 1fr)); gap: 0.6re
 li {
   display: grid;
   grid-template-columns: 1fr auto;
-  gap: 0.1rem 0.5rem;
+  gap: 0.3rem 0.5rem;
   align-content: start;
   margin: 0;
-  padding: 0.6rem 0.75rem;
+  padding: 1rem 0.85rem;
   border: 1px solid var(--border);
   border-radius: 10px;
   font-size: 0.85rem;
@@ -29,7 +29,7 @@ svg { grid-column: 1 / -1; width: 100%; margin: 0.25rem 0 }
 
 @container (max-width: 36rem) {
   ul { gap: 0.3rem }
-  li { grid-template-columns: minmax(0, 1fr); padding: 0.45rem; font-size: 0.75rem }
+  li { grid-template-columns: minmax(0, 1fr); gap: 0; padding: 0.45rem; font-size: 0.75rem }
   h3 { flex-direction: column; font-size: 0.75rem }
   .volume b { display: block; font-size: 1.05rem }
 }

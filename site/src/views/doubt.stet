@@ -51,6 +51,9 @@ pub view Cases() {
   live tallest = field_book.cases.map(case => case.appraisal?.tree.height else 0).max() else 0
 
   if field_book.appraisal is some(found) {
+    <p class="muted">
+      "What the tree would yield if the true angles were higher or lower than you read them."
+    </p>
     <ul id="cases" aria-label="The answer if the true angles differ">
       for case in field_book.cases {
         <li class.as-read={case.misreading == as_read}>

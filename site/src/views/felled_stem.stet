@@ -10,7 +10,7 @@ const left = 16.0
 const room = 800.0
 const middle = 84.0
 const max_radius = 50.0
-const ruler_y = 148.0
+const ruler_y = 160.0
 
 table meters_between_ticks(height: Int) -> Int {
   0..=1200    => 1
@@ -27,7 +27,7 @@ pub view FelledStem(appraisal: Appraisal, minimum: Minimum) {
   live across = max_radius / max(F64(@tree.diameter(0)) / 20_000.0, @minimum_radius)
   live band = @minimum_radius * @across
 
-  <svg id="felled" viewBox="0 0 840 182" role="img" aria-label="The stem, cut into logs">
+  <svg id="felled" viewBox="0 0 840 192" role="img" aria-label="The stem, cut into logs">
     for piece in pieces.pieces(appraisal.plan) {
       <polygon
         class="piece {piece.kind.name}"
@@ -38,8 +38,8 @@ pub view FelledStem(appraisal: Appraisal, minimum: Minimum) {
       />
     }
     <path class="minimum" d="{level_line(middle - @band)} {level_line(middle + @band)}"/>
-    <text class="minimum" x={left + room} y={middle + @band + 6.0}>
-      "minimum {figures.decimal(minimum, 1)} cm"
+    <text class="minimum" x={left + room} y={ruler_y - 7.0}>
+      "- - - minimum {figures.decimal(minimum, 1)} cm"
     </text>
 
     for i, log in appraisal.plan.logs key i {

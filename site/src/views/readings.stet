@@ -73,5 +73,11 @@ pub view Readings() {
       </div>
     </NumberField>
     <NumberField entry={:crown} hint="Top part that narrows to a point"/>
+    // This comes last, so that nothing moves under the pointer when it appears.
+    if field_book.appraisal?.tree.runs_out_at() is some(at) {
+      <p class="alert warning" role="alert">
+        "At this taper the trunk narrows to nothing {figures.meters(at)} up, short of the top. Check the taper and the girth."
+      </p>
+    }
   </div>
 }

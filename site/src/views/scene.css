@@ -29,6 +29,8 @@ text.height { font: 700 24px var(--font-heading) }
 
 /* The drawing shrinks on a phone, so its words are made larger to stay readable. */
 @container (max-width: 36rem) {
+  .tip { top: 0.3rem; left: 0.5rem; font-size: 0.7rem }
+  figcaption { font-size: 0.75rem }
   text { font-size: 24px }
   text.height { font-size: 28px }
   .line, .eye-level, .ruler { stroke-width: 3 }

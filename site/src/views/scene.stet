@@ -92,13 +92,17 @@ view Labels(read: Sighting, corners: Corners) {
 view Ruler(read: Sighting, corners: Corners) {
   live top = corners.top.moved(ruler_offset, 0.0)
   live base = corners.base.moved(ruler_offset, 0.0)
+  live middle = (@top.y + @base.y) / 2.0
 
+  // The labels are kept apart even if the tree is drawn very small.
   <path class="ruler" d="M{@top.write()} h-7 h14 h-7 V{@base.y} h-7 h14"/>
-  <text class="top" x={@top.x + 12.0} y={@top.y}>{signed(read.top_rise(), meters)}</text>
-  <text class="height" x={@top.x + 12.0} y={(@top.y + @base.y) / 2.0 + 7.0}>
-    {meters(read.span())}
-  </text>
-  <text class="base under" x={@top.x + 12.0} y={@base.y}>{signed(read.base_rise(), meters)}</text>
+  <g transform="translate({@top.x + 12.0} 0)">
+    <text class="top" y={min(@top.y, @middle - 18.0)}>{signed(read.top_rise(), meters)}</text>
+    <text class="height" y={@middle + 7.0}>{meters(read.span())}</text>
+    <text class="base under" y={max(@base.y + 5.0, @middle + 16.0)}>
+      {signed(read.base_rise(), meters)}
+    </text>
+  </g>
 }
 
 // The sum that gives the height, as it would be said aloud.

@@ -1,4 +1,4 @@
-.toolbar { display: flex; flex-wrap: wrap; gap: 0.4rem 1rem; align-items: center }
+.toolbar { display: flex; flex-wrap: wrap; gap: 0.4rem 0.6rem; align-items: center }
 .history { display: flex }
 
 @media print {
