@@ -81,14 +81,53 @@ spec fn is_best_at(tree: Stem, mill: Mill, yields: [Int], at: Size) -> Bool {
   yields[at] >= 0 and none_better and (yields[at] == 0 or one_as_good)
 }
 
-// For each height, the most that can be had from the stem above a cut there.
-fn best_yields(tree: Stem, mill: Mill) -> List<Int> {
+// Whether every log that begins at a marked height also ends at one.
+spec fn is_closed(tree: Stem, mill: Mill, places: [Bool]) -> Bool {
+  places.size == tree.height + 1 and every at in 0..=tree.height {
+    every length in mill.lengths {
+      if places[at] and at + mill.trim + length <= tree.height { places[at + mill.trim + length] }
+    }
+  }
+}
+
+// Marks the heights where a cut could fall. They're usually few, and the search skips the rest.
+fn cut_places(tree: Stem, mill: Mill) -> List<Bool> {
+  claim is_closed(tree, mill, result) and result[mill.stump]
+
+  var places = List.filled(tree.height + 1, false)
+  places[mill.stump] = true
+  for at in 0..tree.height + 1 {
+    if not places[at] { continue }
+    for length in mill.lengths {
+      to = at + mill.trim + length
+      if to <= tree.height { places[to] = true }
+    }
+  }
+
+  places
+}
+
+// For each of those places, the most that can be had from the stem above a cut there.
+fn best_yields(tree: Stem, mill: Mill, places: [Bool]) -> List<Int> {
+  proved require places.size == tree.height + 1
   claim result.size == tree.height + 1
-  claim every at in 0..=tree.height { is_best_at(tree, mill, result, at) }
+  claim every at in 0..=tree.height {
+    result[at] >= 0 and if places[at] { is_best_at(tree, mill, result, at) }
+  }
 
   var yields = List.filled(tree.height + 1, 0)
   for at in reverse 0..tree.height + 1 {
-    yields[at] = best_log(tree, mill, yields, at).map(log => worth(log, yields)) else 0
+    invariant every i in 0..=tree.height {
+      yields[i] >= 0 and if i < at { yields[i] == 0 }
+    }
+
+    invariant every i in at..=tree.height {
+      if places[i] { is_best_at(tree, mill, yields, i) }
+    }
+
+    if places[at] and best_log(tree, mill, yields, at) is some(log) {
+      yields[at] = worth(log, yields)
+    }
   }
 
   yields
@@ -107,16 +146,22 @@ spec fn yield_of(tree: Stem, mill: Mill, at: Size, lengths: [Length]) -> Int {
 proof fn no_cut_beats_the_table(
   tree: Stem,
   mill: Mill,
+  places: [Bool],
   yields: [Int],
   at: Size,
   lengths: [Length],
 ) {
   require yields.size == tree.height + 1 and at <= tree.height
-  require every from in 0..=tree.height { is_best_at(tree, mill, yields, from) }
+  require is_closed(tree, mill, places) and places[at]
+  require every from in 0..=tree.height {
+    if places[from] { is_best_at(tree, mill, yields, from) }
+  }
+
   claim yield_of(tree, mill, at, lengths) <= yields[at]
 
-  if lengths.first() is some(length) and log_above(tree, mill, at, length) is some(log) {
-    no_cut_beats_the_table(tree, mill, yields, log.to(), lengths[1..])
+  length = lengths.first() else return
+  if mill.lengths.has(length) and log_above(tree, mill, at, length) is some(log) {
+    no_cut_beats_the_table(tree, mill, places, yields, log.to(), lengths[1..])
   }
 }
 
@@ -146,10 +191,11 @@ pub fn best_plan(tree: Stem, mill: Mill) -> Plan {
   // No other choice or order of lengths yields more.
   claim every lengths: List<Length> { yield_of(tree, mill, mill.stump, lengths) <= result.volume() }
 
-  yields = best_yields(tree, mill)
+  places = cut_places(tree, mill)
+  yields = best_yields(tree, mill, places)
   var logs = List<Log>(), at: Size = mill.stump
   loop {
-    invariant at <= tree.height and at == cut_after(mill, logs, logs.size)
+    invariant at <= tree.height and places[at] and at == cut_after(mill, logs, logs.size)
     invariant at == mill.stump + logs.sum(log => log.length) + logs.size * mill.trim
     invariant logs.sum(log => Int(log.volume)) + yields[at] == yields[mill.stump]
     invariant every i, log in logs { log.from == cut_after(mill, logs, i) + mill.trim }
@@ -162,7 +208,7 @@ pub fn best_plan(tree: Stem, mill: Mill) -> Plan {
   prove every lengths: List<Length> {
     yield_of(tree, mill, mill.stump, lengths) <= yields[mill.stump]
   } by {
-    no_cut_beats_the_table(tree, mill, yields, mill.stump, lengths)
+    no_cut_beats_the_table(tree, mill, places, yields, mill.stump, lengths)
   }
 
   trim = logs.size * mill.trim
