@@ -1,4 +1,7 @@
-import test_tabs { css, open_tab }
+import json
+import test_tabs { BrowserTab, css, open_tab }
+import ./rules/figures
+import ./rules/survey { Survey }
 
 with test_tabs
 
@@ -120,4 +123,33 @@ test "the page fits a phone" {
   tab.resize(360, 740)
   expect not tab.overflows_horizontally(css("html"))
   expect not tab.overflows_horizontally(css(".logs"))
+}
+
+// Reads back figures such as "2,752 cm" as counts of their last decimal place.
+fn numbers(tab: BrowserTab, selector: Str, places: Int) -> List<Int> {
+  tab.texts(css(selector)).map(text => {
+    figures.read_decimal(text.cut(' ').0.replace(",", ""), places) else panic("{text}")
+  })
+}
+
+test "for any survey, the page's own figures keep the rules" (survey: Survey) {
+  set_time_limit(120s)
+  tab = open_tab("/")
+  tab.store(:local, "survey", json.encode(survey))
+  tab.reload()
+  expect tab.count(css("#scene .triangle")) == 2
+  [height] = numbers(tab, "#height", 2)[..] else {
+    expect survey.appraise() is :refused(_)
+    return
+  }
+
+  parts = numbers(tab, "#account dd", 0)
+  expect parts[..4].sum() == height and parts[4] == height
+  expect numbers(tab, "td:nth-child(5)", 1).all(narrow => narrow >= survey.mill.minimum)
+  expect tab.count(css("#cases li")) == 9
+}
+
+test "the page survives random use" {
+  set_time_limit(120s)
+  open_tab("/").run_random_steps(150)
 }

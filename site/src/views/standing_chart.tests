@@ -5,7 +5,11 @@ with test_tabs
 
 test "the advice depends on where she stands" {
   tab = open_tab("/")
-  expect tab.has_text(css("#advice"), "You're well placed.")
+
+  // A finer search gives 12.9 to 28.7 m. The chart's places are about 3% apart.
+  expect tab.texts(css("#advice")) == [
+    "You're well placed. On this slope, the error matters least from about 13.1 to 28.5 m away.",
+  ]
   tab.click("Too close")
   expect tab.has_text(css("#advice"), "Step back.")
   sight(tab, "80", "0", "19")
