@@ -54,6 +54,13 @@ test "a slider moves its field and the answer" {
   expect tab.texts(css(main_figures)) == ["26.77 m", "2.653 m³", "5"]
 }
 
+test "a slider's value is kept when the next edit is typed" {
+  tab = open_tab("/")
+  tab.type("Angle to the top slider", "409")
+  tab.type("Distance", "12")
+  expect tab.value("Angle to the top") == "40.9"
+}
+
 test "a refused number leaves the survey as it was before the typing began" {
   tab = open_tab("/")
   tab.type("Distance", "25")

@@ -1,5 +1,5 @@
 import test_tabs { css, open_tab }
-import ../helpers { sight }
+import ../helpers { corners_of, sight }
 
 with test_tabs
 
@@ -50,4 +50,13 @@ test "no range is given if the error could leave no tree" {
   expect tab.texts(css("dd.doubt b")) == ["Unsure", "Unsure", "Unsure"]
   expect tab.has_text(css("#verdict"), "might make no tree at all")
   expect tab.count(css("#cases p", text: "These angles make no tree.")) == 3
+}
+
+test "the nine stems are drawn to one scale" {
+  tab = open_tab("/")
+  tips = ["first", "last"].map(end => {
+    corners_of(tab, "#cases li:{end}-child .piece.top").map(point => point.x).max() else 0.0
+  })
+
+  expect tips[0] == 240.0 and tips[1].is_near(240.0 * 26.33 / 28.73, 0.1)
 }

@@ -105,3 +105,9 @@ test "a second finger doesn't take over a drag" {
   tab.finger_up()
   expect readings(tab) == ["21.6", "0", "26.6"]
 }
+
+test "dragging the surveyor toward the tree shortens the distance and steepens the top" {
+  tab = open_scene()
+  pull(tab, :eye, tree_units / 2.0, 0.0)
+  expect readings(tab) == ["10.8", "0", "63.4"]
+}
