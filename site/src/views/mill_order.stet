@@ -46,7 +46,9 @@ fn why_not(typed: Str, lengths: [Length]) -> Text? {
 
 view LengthsField() {
   var typed = ""
-  live lengths = field_book.survey.mill.lengths
+
+  // A saved survey that was edited by hand may repeat a length.
+  live lengths = Set.of(field_book.survey.mill.lengths).keys()
   live is_full = @lengths.size == max_lengths
   live refusal = why_not(@typed, @lengths)
 
