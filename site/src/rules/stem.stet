@@ -30,7 +30,12 @@ pub Trunk is Json
 pub data Stem { height: Height, trunk: Trunk }
 
 // 355/113 is a hair over π, so the trunk is never taken to be thicker than the tape says.
-pub fn Trunk.chest_diameter(self) -> Diameter { @girth * microns_per_mm * 113 / 355 }
+pub fn Trunk.chest_diameter(self) -> Diameter {
+  // It's the girth over π, rounded down, for a π that's no more than 0.0000004 too large.
+  claim result * 31_415_927 <= @girth * 10_000_000_000 < (result + 1) * 31_415_930
+
+  @girth * microns_per_mm * 113 / 355
+}
 
 // The diameter that the taper alone would give, `at` centimeters above the base.
 fn Trunk.tapered(self, at: Size) -> Diameter {
@@ -41,13 +46,32 @@ fn Trunk.tapered(self, at: Size) -> Diameter {
 pub fn Stem.crown_base(self) -> Size {
   claim chest_height <= result <= @height
 
+  // The crown is its share of the height, rounded down, unless chest height cuts it short.
+  claim (@height - result) * 100 <= @height * @trunk.crown
+  claim result == chest_height or @height * @trunk.crown < (@height - result + 1) * 100
+
   max(chest_height, @height - @height * @trunk.crown / 100)
+}
+
+// What the girth and the taper say that the diameter is, for claims to measure the code by.
+pub spec fn by_taper(trunk: Trunk, at: Int) -> Int {
+  max(0, trunk.chest_diameter() - trunk.taper * (at - chest_height))
 }
 
 pub fn Stem.diameter(self, at: Size) -> Diameter {
   require at <= @height
   claim if at == chest_height { result == @trunk.chest_diameter() }
-  claim result <= max(0, @trunk.chest_diameter() - @trunk.taper * (at - chest_height))
+  claim result <= by_taper(@trunk, at)
+  claim if at <= @crown_base() { result == by_taper(@trunk, at) }
+
+  // In the crown it's on the line from the crown's base to a point at the top, rounded down,
+  // unless the taper alone is thinner still.
+  spec crown = @height - @crown_base()
+  spec on_the_line = by_taper(@trunk, @crown_base()) * (@height - at)
+  claim if at > @crown_base() { result * crown <= on_the_line }
+  claim if at > @crown_base() {
+    on_the_line < (result + 1) * crown or result == by_taper(@trunk, at)
+  }
 
   crown_base = @crown_base()
   if at <= crown_base { return @trunk.tapered(at) }
@@ -55,8 +79,21 @@ pub fn Stem.diameter(self, at: Size) -> Diameter {
   min(@trunk.tapered(at), to_a_point)
 }
 
+// The stem never thickens on the way up, so a log is nowhere thinner than at its narrow end.
+pub proof fn narrows_upward(tree: Stem, low: Size, high: Size) {
+  require low <= high <= tree.height
+  claim tree.diameter(high) <= tree.diameter(low)
+}
+
 // Where the taper leaves no wood, if that's short of the top. Such a taper can't be right.
 pub fn Stem.runs_out_at(self) -> Int? {
+  claim (result is none) == (@trunk.taper * (@height - chest_height) <= @trunk.chest_diameter())
+  claim if result is some(at) {
+    chest_height <= at < @height
+      and by_taper(@trunk, at) < @trunk.taper
+      and @trunk.taper * (at - chest_height) <= @trunk.chest_diameter()
+  }
+
   if @trunk.taper == 0 { return none }
   at = chest_height + @trunk.chest_diameter() / @trunk.taper
   if at < @height { at } else { none }
