@@ -6,6 +6,8 @@
 import json { Json }
 import ./sighting { Height, chest_height }
 
+part proofs/stem
+
 pub const min_girth = 100
 pub const max_girth = 15_000
 pub const max_taper = 1000
@@ -79,12 +81,6 @@ pub fn Stem.diameter(self, at: Size) -> Diameter {
   min(@trunk.tapered(at), to_a_point)
 }
 
-// The stem never thickens on the way up, so a log is nowhere thinner than at its narrow end.
-pub proof fn narrows_upward(tree: Stem, low: Size, high: Size) {
-  require low <= high <= tree.height
-  claim tree.diameter(high) <= tree.diameter(low)
-}
-
 // Where the taper leaves no wood, if that's short of the top. Such a taper can't be right.
 pub fn Stem.runs_out_at(self) -> Int? {
   claim (result is none) == (@trunk.taper * (@height - chest_height) <= @trunk.chest_diameter())
@@ -99,19 +95,33 @@ pub fn Stem.runs_out_at(self) -> Int? {
   if at < @height { at } else { none }
 }
 
-// The cubic millimeters in a cone with its tip cut off, which is πL(a² + ab + b²)/12.
+// A cone with its tip cut off holds πL(a² + ab + b²)/12. This is that without the π/12, so it's
+// exact.
 fn cone(wide: Diameter, narrow: Diameter, length: u16) -> Int {
-  (wide * wide + wide * narrow + narrow * narrow) * length / 100_000 * 355 / (113 * 12)
+  (wide * wide + wide * narrow + narrow * narrow) * length
 }
 
-// The whole liters between two heights. A length that reaches into the crown is two cones.
+fn whole_liters(cones: Int) -> Int { cones / 100_000 * 355 / (113 * 12) / 1_000_000 }
+
+// The whole liters between two heights. A length that reaches into the crown is two cones. They're
+// added before any rounding, or a taller tree could come out a liter short.
 pub fn Stem.liters(self, from: Size, to: Size) -> u32 {
   require from <= to <= @height
+
+  // It's no more than a cylinder as thick as the wide end holds, and rounding aside, no less than
+  // one as thick as the narrow end. A cylinder holds πLd²/4, and these units make that 4e11.
+  spec wide = @diameter(from)
+  spec narrow = @diameter(to)
+  claim Int(result) * 400_000_000_000 * 113 <= 355 * (to - from) * wide * wide
+  claim (Int(result) + 2) * 400_000_000_000 * 113 > 355 * (to - from) * narrow * narrow
 
   bend = @crown_base().clamp(from, to)
   below = cone(@diameter(from), @diameter(bend), u16(bend - from))
   above = cone(@diameter(bend), @diameter(to), u16(to - bend))
-  u32((below + above) / 1_000_000)
+  proof narrows_upward(self, from, bend)
+  proof narrows_upward(self, bend, to)
+  proof between_cylinders(wide, @diameter(bend), narrow, bend - from, to - bend)
+  u32(whole_liters(below + above))
 }
 
 // The wood in the whole stem, from the ground to the top.

@@ -27,9 +27,9 @@ test "the stem never thickens on the way up" (tree: Stem, step: u16) {
 }
 
 // A cylinder 40 cm across and 5 m long holds 628.3 liters, and a cone holds a third of that.
-expect cone(400_000, 400_000, 500) / 1_000_000 == 628
-expect cone(400_000, 0, 500) / 1_000_000 == 209
-expect cone(400_000, 300_000, 500) / 1_000_000 == 484
+expect whole_liters(cone(400_000, 400_000, 500)) == 628
+expect whole_liters(cone(400_000, 0, 500)) == 209
+expect whole_liters(cone(400_000, 300_000, 500)) == 484
 
 // From 46.5 to 34.5 cm over 12 m is 1,557.2 liters, and the cone of 8 m above it is 249.3.
 expect stem(2000, 100, 40).volume() == 1806
@@ -53,3 +53,9 @@ test "the whole stem's volume agrees with Simpson's rule, a centimeter at a time
 
 // Here the wood ends at 1574.03 cm. Taking it to the next whole centimeter would add 5 liters.
 expect Stem { height: 1575, trunk: Trunk { girth: 3974, taper: 876, crown: 0 } }.volume() == 7834
+
+// The crown's base moves up inside this log. Rounding its two cones apart gave 245, and then 244.
+test "a log in a taller tree doesn't lose a liter to rounding" {
+  trunk = Trunk { girth: 929, taper: 180, crown: 85 }
+  expect Stem { height: each(2860, 2861), trunk }.liters(40, 450) == 245
+}
