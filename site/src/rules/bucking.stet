@@ -135,7 +135,7 @@ fn best_yields(tree: Stem, mill: Mill, places: [Bool]) -> List<Int> {
 
 // The liters that come of cutting these lengths in turn, from a cut at `at` upward. It stops at
 // the first log that the mill wouldn't take.
-spec fn yield_of(tree: Stem, mill: Mill, at: Size, lengths: [Length]) -> Int {
+pub spec fn yield_of(tree: Stem, mill: Mill, at: Size, lengths: [Length]) -> Int {
   length = lengths.first() else return 0
   to = at + mill.trim + length
   if not mill.lengths.has(length) or to > tree.height { return 0 }
@@ -180,16 +180,34 @@ spec fn cut_after(mill: Mill, logs: [Log], count: Int) -> Int {
   if count == 0 { mill.stump } else { logs[count - 1].to() }
 }
 
-pub fn best_plan(tree: Stem, mill: Mill) -> Plan {
-  claim result.height == tree.height and result.stump == mill.stump
-  claim result.trim == result.logs.size * mill.trim
-  claim every log in result.logs { is_true_log(tree, mill, log) }
-
+// Whether the plan cuts this stem, with this mill's stump, trim, lengths and minimum.
+pub spec fn is_cut_to_order(tree: Stem, mill: Mill, plan: Plan) -> Bool {
   // No wood is sold twice, since each log begins one trim above the one before.
-  claim every i, log in result.logs { log.from == cut_after(mill, result.logs, i) + mill.trim }
+  end_to_end = every i, log in plan.logs { log.from == cut_after(mill, plan.logs, i) + mill.trim }
+
+  plan.height == tree.height
+    and plan.stump == mill.stump
+    and plan.trim == plan.logs.size * mill.trim
+    and plan.top == tree.height - cut_after(mill, plan.logs, plan.logs.size)
+    and end_to_end
+    and every log in plan.logs { is_true_log(tree, mill, log) }
+}
+
+// Whether the stem reaches this height, and is thick enough there for a log to end.
+pub spec fn can_end_at(tree: Stem, mill: Mill, to: Int) -> Bool {
+  0 <= to <= tree.height and tree.diameter(to) >= mill.minimum * microns_per_mm
+}
+
+pub fn best_plan(tree: Stem, mill: Mill) -> Plan {
+  claim is_cut_to_order(tree, mill, result)
 
   // No other choice or order of lengths yields more.
   claim every lengths: List<Length> { yield_of(tree, mill, mill.stump, lengths) <= result.volume() }
+
+  // No log is left in the top, not even one too small to add a liter.
+  claim every length in mill.lengths {
+    not can_end_at(tree, mill, tree.height - result.top + mill.trim + length)
+  }
 
   places = cut_places(tree, mill)
   yields = best_yields(tree, mill, places)

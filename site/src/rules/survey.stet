@@ -1,9 +1,11 @@
 // Everything that the surveyor enters, and what it comes to.
 import json { Json }
-import ./bucking { Plan }
-import ./mill { Mill }
+import ./bucking { Plan, is_cut_to_order, yield_of }
+import ./mill { Length, Mill }
 import ./sighting { Sighting }
 import ./stem { Stem, Trunk }
+
+part proofs/survey
 
 pub const max_error = 50
 
@@ -27,7 +29,20 @@ pub fn Outcome.appraisal(self) -> Appraisal? {
   }
 }
 
+// Whether the tree is `across` micrometers thick at a height. This goes by what was entered, and
+// by none of the stem's code. 355/113 stands for π.
+spec fn is_as_thick(trunk: Trunk, height: Int, at: Int, across: Int) -> Bool {
+  crown = min(height * trunk.crown / 100, height - 130)
+  girth_at = trunk.girth * 1000 * 113 - trunk.taper * (at - 130) * 355
+  girth_at_crown = trunk.girth * 1000 * 113 - trunk.taper * (height - crown - 130) * 355
+  at <= height
+    and girth_at >= across * 355
+    and if at > height - crown { girth_at_crown * (height - at) >= across * 355 * crown }
+}
+
 pub fn Survey.appraise(self) -> Outcome {
+  claim never panics
+  claim terminates
   claim (result is :measured(_)) == (@sighting.height() succeeds)
   claim if result is :measured(found) {
     found.tree.trunk == @trunk
@@ -35,15 +50,40 @@ pub fn Survey.appraise(self) -> Outcome {
       and found.plan.height == @sighting.span()
   }
 
-  // Going by the tape and the taper alone, no log is counted that the mill would turn away.
+  // The cut is to this survey's own order, and no other choice or order of lengths yields more.
+  claim if result is :measured(found) { is_cut_to_order(found.tree, @mill, found.plan) }
+  claim if result is :measured(found) {
+    every lengths: List<Length> {
+      yield_of(found.tree, @mill, @mill.stump, lengths) <= found.plan.volume()
+    }
+  }
+
+  // No log is counted that the mill would turn away, in the crown or below it.
   claim if result is :measured(found) {
     every log in found.plan.logs {
-      narrowing = @trunk.taper * (log.to() - 130)
-      @trunk.girth * 1000 * 113 >= (@mill.minimum * 1000 + narrowing) * 355
+      is_as_thick(@trunk, found.tree.height, log.to(), @mill.minimum * 1000)
+    }
+  }
+
+  // No log that the mill would take is left in the top, give or take a micrometer of rounding.
+  claim if result is :measured(found) {
+    every length in @mill.lengths {
+      to = found.plan.height - found.plan.top + @mill.trim + length
+      not is_as_thick(@trunk, found.tree.height, to, @mill.minimum * 1000 + 1)
     }
   }
 
   height = @sighting.height() catch problem { return :refused(problem) }
   tree = Stem { height, trunk: @trunk }
+  prove every at in 0..=height {
+    if tree.diameter(at) >= @mill.minimum * 1000 {
+      is_as_thick(@trunk, height, at, @mill.minimum * 1000)
+    } else {
+      not is_as_thick(@trunk, height, at, @mill.minimum * 1000 + 1)
+    }
+  } by {
+    diameter_follows_the_entries(tree, at, @mill.minimum * 1000)
+  }
+
   :measured(Appraisal { tree, plan: bucking.best_plan(tree, @mill) })
 }
