@@ -14,6 +14,9 @@ pub const max_angle = 899
 // Rises are worked out in micrometers, so that the height is rounded only once.
 pub const microns_per_cm = 10_000
 
+// This is 1,000 km. The steepest sighting from the farthest place climbs only 115.
+const max_climb = 1_000_000_000_000
+
 pub type Angle = Int where -max_angle <= it <= max_angle
 pub type Distance = Int where min_distance <= it <= max_distance
 pub type Height = Int where chest_height < it <= max_height
@@ -29,22 +32,28 @@ pub type Problem = top_not_above_base | too_short | too_tall
 
 fn radians(angle: Int) -> F64 { (F64(angle) / 10.0).to_radians() }
 
-// The level distance from the eye to the trunk.
+// The level distance from the eye to the trunk. It's the same whether the slope runs up or down.
 pub fn Sighting.reach(self) -> F64 {
   match @tape {
     :level => F64(@distance)
-    :slope => F64(@distance) * radians(@base).cos()
+    :slope => F64(@distance) * radians(@base.abs()).cos()
   }
 }
 
 // How far a line of sight has climbed when it meets the trunk, in micrometers.
 fn climb(reach: F64, angle: Angle) -> Int {
   centimeters = reach * radians(angle.abs()).tan()
-  size = (centimeters * F64(microns_per_cm)).to_int_clamped(0, 1_000_000_000_000)
+  size = (centimeters * F64(microns_per_cm)).to_int_clamped(0, max_climb)
   if angle < 0 { -size } else { size }
 }
 
-fn nearest_cm(microns: Int) -> Int { (microns + microns_per_cm / 2).floor_div(microns_per_cm) }
+fn nearest_cm(microns: Int) -> Int {
+  require -2 * max_climb <= microns <= 2 * max_climb
+  claim never panics
+  claim -5000 <= microns - result * 10_000 < 5000
+
+  (microns + microns_per_cm / 2).floor_div(microns_per_cm)
+}
 
 // How far the top is above the base. It's negative if the angles are the wrong way round.
 pub fn Sighting.span(self) -> Int { nearest_cm(@span_in_microns()) }
@@ -67,14 +76,46 @@ pub fn Sighting.height(self) -> Height {
   span
 }
 
+proof fn climb_mirrors(reach: F64, angle: Angle) {
+  claim climb(reach, -angle) == -climb(reach, angle)
+}
+
 // Turning the scene upside down moves the base across eye level, and never changes the height.
 pub proof fn uphill_mirrors_downhill(distance: Distance, base: Angle, top: Angle) {
   claim Sighting { distance, tape: :level, base, top }.span()
     == Sighting { distance, tape: :level, base: -top, top: -base }.span()
 
-  reach = F64(distance)
-  prove climb(reach, -base) == -climb(reach, base)
-  prove climb(reach, -top) == -climb(reach, top)
+  climb_mirrors(F64(distance), base)
+  climb_mirrors(F64(distance), top)
+}
+
+// A tape along the slope runs to the base, so the base stays the base when that scene is turned
+// over. With either tape, the trunk is then just as far away, and each rise only changes its sign.
+pub proof fn either_tape_mirrors(sighting: Sighting) {
+  spec mirrored = Sighting { ..sighting, base: -sighting.base, top: -sighting.top }
+  claim identical(mirrored.reach(), sighting.reach())
+  claim mirrored.span_in_microns() == -sighting.span_in_microns()
+
+  climb_mirrors(sighting.reach(), sighting.base)
+  climb_mirrors(sighting.reach(), sighting.top)
+}
+
+// With either tape, a base above eye level takes from the tree just what the same angle below adds.
+pub proof fn above_takes_what_below_adds(distance: Distance, tape: Tape, slope: Angle, top: Angle) {
+  require slope >= 0
+
+  spec above = Sighting { distance, tape, base: slope, top }
+  spec below = Sighting { distance, tape, base: -slope, top }
+  spec eye_to_top = climb(below.reach(), top)
+  spec eye_to_base = climb(below.reach(), slope)
+  claim eye_to_base >= 0
+  claim above.span() == nearest_cm(eye_to_top - eye_to_base)
+  claim below.span() == nearest_cm(eye_to_top + eye_to_base)
+
+  // The trunk is as far away in both, and only the base's rise differs.
+  prove identical(above.reach(), below.reach())
+  climb_mirrors(below.reach(), slope)
+  prove below.span_in_microns() == eye_to_top + eye_to_base
 }
 
 // The ground under a base that's above eye level is never counted as tree, and the trunk that's

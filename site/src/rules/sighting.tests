@@ -40,3 +40,23 @@ test "the height agrees with the law of sines, to the nearest centimeter" (sight
   eye_to_base = F64(sighting.distance) / (if sighting.tape == :level { base.cos() } else { 1.0 })
   expect F64(sighting.span()).is_near(eye_to_base * (top - base).sin() / top.cos(), 0.501)
 }
+
+// No proof says what a cosine is, so this tries every angle, at the distance where an error is
+// largest.
+test "a tape along the slope reaches the base, at every angle above and below eye level" {
+  for base in -max_angle..=max_angle {
+    sighting = Sighting { distance: max_distance, tape: :slope, base, top: 0 }
+    rise = 20_000.0 * (F64(base) / 10.0).to_radians().sin()
+    expect F64(sighting.base_rise()).is_near(rise, 0.501)
+    expect sighting.reach().hypot(rise).is_near(20_000.0, 0.000_001)
+  }
+}
+
+// 25 m along a slope of 36.9° is 19.99 m on the level and 15.01 m up or down. From there, a top at
+// 60° is 34.63 m above the eye.
+test "along the slope, a base above eye level takes off what one below adds" {
+  above = Sighting { distance: 2500, tape: :slope, base: 369, top: 600 }
+  below = Sighting { ..above, base: -369 }
+  expect (above.base_rise(), above.top_rise(), above.height()) == (1501, 3463, 1962)
+  expect (below.base_rise(), below.top_rise(), below.height()) == (-1501, 3463, 4964)
+}
