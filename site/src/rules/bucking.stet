@@ -6,6 +6,8 @@ import ./mill { Length, Mill }
 import ./sighting { Height }
 import ./stem { Diameter, Stem, microns_per_mm }
 
+part proofs/bucking
+
 // `from` is the height of the wide end above the base, in centimeters.
 pub data Log { from: Size, length: Length, wide: Diameter, narrow: Diameter, volume: u32 }
 
@@ -199,6 +201,8 @@ pub spec fn can_end_at(tree: Stem, mill: Mill, to: Int) -> Bool {
 }
 
 pub fn best_plan(tree: Stem, mill: Mill) -> Plan {
+  claim never panics
+  claim terminates
   claim is_cut_to_order(tree, mill, result)
 
   // No other choice or order of lengths yields more.

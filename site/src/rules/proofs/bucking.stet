@@ -1,0 +1,37 @@
+// How the best cut of one stem compares with that of a taller one.
+part of bucking
+
+// A taller tree never yields less, since the shorter one's cut could be made in it too.
+pub proof fn taller_yields_no_less(short: Stem, tall: Stem, mill: Mill) {
+  require stem.is_no_taller(short, tall)
+  claim best_plan(short, mill).volume() <= best_plan(tall, mill).volume()
+
+  plan = best_plan(short, mill)
+  lengths = plan.logs.map(log => log.length)
+  same_cut_yields_no_less(short, tall, mill, plan.logs, lengths, 0)
+}
+
+proof fn same_cut_yields_no_less(
+  short: Stem,
+  tall: Stem,
+  mill: Mill,
+  logs: [Log],
+  lengths: [Length],
+  done: Size,
+) {
+  require stem.is_no_taller(short, tall) and done <= logs.size and lengths.size == logs.size
+  require every i, log in logs {
+    is_true_log(short, mill, log)
+      and log.length == lengths[i]
+      and log.from == cut_after(mill, logs, i) + mill.trim
+  }
+
+  claim logs[done..].sum(log => Int(log.volume))
+    <= yield_of(tall, mill, cut_after(mill, logs, done), lengths[done..])
+  decreases logs.size - done
+
+  log = logs.get(done) else return
+  stem.taller_is_no_thinner(short, tall, log.to())
+  stem.taller_holds_no_less(short, tall, log.from, log.to())
+  same_cut_yields_no_less(short, tall, mill, logs, lengths, done + 1)
+}
