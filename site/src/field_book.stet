@@ -8,6 +8,7 @@ import widgets/toasts
 import ./rules/entries { Entry }
 import ./rules/examples
 import ./rules/misreading
+import ./rules/spread { spread_of }
 import ./rules/survey { Survey }
 
 live saved = storage.slot("survey", examples.first_survey, on.outside_change: forget_edits())
@@ -22,7 +23,7 @@ pub live survey = @draft else @saved.value
 pub live outcome = @survey.appraise()
 pub live appraisal = @outcome.appraisal()
 pub live cases = misreading.cases(@survey)
-pub live spread = misreading.spread(@cases)
+pub live spread = spread_of(@survey)
 
 live has_unkept_change = @survey != @saved.value
 pub live can_undo = @has_unkept_change or @history.can_undo()

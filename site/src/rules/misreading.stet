@@ -1,4 +1,4 @@
-// How the answer shifts if the true angles are a little higher or lower than those entered.
+// The nine cases: the answer if each true angle is as entered, or higher or lower by the error.
 import ./sighting { Angle, Sighting }
 import ./survey { AngleError, Appraisal, Survey }
 
@@ -77,30 +77,4 @@ fn case_for(survey: Survey, misreading: Misreading) -> Case {
   sighting = misreading.apply(survey.sighting, survey.error)
     else return Case { misreading, appraisal: none }
   Case { misreading, appraisal: survey.sighted(sighting).appraise().appraisal() }
-}
-
-pub data Range { low: Int, high: Int }
-
-pub fn Range.of(values: [Int]) -> Range? {
-  claim (result is none) == values.is_empty()
-  claim if result is some(range) {
-    values.has(range.low)
-      and values.has(range.high)
-      and every value in values { range.low <= value <= range.high }
-  }
-
-  Range { low: try values.min(), high: try values.max() }
-}
-
-pub data Spread { height: Range, volume: Range, logs: Range }
-
-// It's none unless every case makes a tree, since a range of only some would look too sure.
-pub fn spread(cases: [Case]) -> Spread? {
-  plans = cases.filter_map(case => case.appraisal?.plan)
-  if plans.size < cases.size { return none }
-  Spread {
-    height: try Range.of(plans.map(plan => Int(plan.height))),
-    volume: try Range.of(plans.map(plan => plan.volume())),
-    logs: try Range.of(plans.map(plan => Int(plan.logs.size))),
-  }
 }

@@ -1,8 +1,8 @@
 // The main figures, or the reason that there are none.
 import ../field_book
 import ../rules/figures { cubic_meters, decimal, degrees, meters }
-import ../rules/misreading { Range }
 import ../rules/sighting { Problem, Sighting }
+import ../rules/spread { Range }
 import ../rules/survey { Appraisal }
 
 pub view Answer() {

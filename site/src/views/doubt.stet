@@ -4,7 +4,8 @@ import ../drawing/shapes { Point }
 import ../field_book
 import ../rules/bucking { Plan }
 import ../rules/figures { cubic_meters, degrees, meters, signed }
-import ../rules/misreading { Case, Slip, Spread, as_read }
+import ../rules/misreading { Case, Slip, as_read }
+import ../rules/spread { Spread }
 import ../rules/standing
 import ../rules/survey { Appraisal }
 import ./fields { NumberField, Slider }

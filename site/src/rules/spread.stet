@@ -1,0 +1,144 @@
+// How far the answer can shift if each angle is off by any amount up to the error.
+//
+// The nine cases can't say that. With a tape along the slope, the tallest tree may lie between
+// them.
+import ./bucking { Plan, best_plan }
+import ./misreading
+import ./sighting { Angle, Height, Sighting, max_angle }
+import ./stem { Stem }
+import ./survey { AngleError, Survey }
+
+pub data Range { low: Int, high: Int }
+
+spec fn Range.has(self, value: Int) -> Bool { @low <= value <= @high }
+
+pub data Spread { height: Range, volume: Range, logs: Range }
+
+// Whether the other sighting differs from the one that was read by no more than the error.
+spec fn is_within(read: Sighting, error: Int, other: Sighting) -> Bool {
+  (other.distance, other.tape) == (read.distance, read.tape)
+    and (other.top - read.top).abs() <= error
+    and (other.base - read.base).abs() <= error
+}
+
+spec fn makes_a_tree(sighting: Sighting) -> Bool { sighting.height() succeeds }
+
+// Whether every sighting within the error stays short of the vertical, and makes a tree.
+spec fn is_sure_of_a_tree(read: Sighting, error: Int) -> Bool {
+  read.top.abs() + error < 900 and read.base.abs() + error < 900 and every other: Sighting {
+    if is_within(read, error, other) { makes_a_tree(other) }
+  }
+}
+
+// A sighting, and the height that comes of it.
+data Extreme { sighting: Sighting, height: Height }
+
+spec fn is_possible(read: Sighting, error: Int, extreme: Extreme) -> Bool {
+  is_within(read, error, extreme.sighting) and extreme.sighting.span() == extreme.height
+}
+
+fn extreme_of(sighting: Sighting) -> Extreme? {
+  claim (result is not none) == makes_a_tree(sighting)
+  claim if result is some(found) {
+    found.sighting == sighting and found.height == sighting.span()
+  }
+
+  Extreme { sighting, height: sighting.height() catch _ { return none } }
+}
+
+// The shortest and the tallest tree, from trying every pair of angles within the error.
+fn extremes(read: Sighting, error: AngleError) -> (Extreme, Extreme)? {
+  claim (result is not none) == is_sure_of_a_tree(read, error)
+  claim if result is some((short, tall)) {
+    is_possible(read, error, short) and is_possible(read, error, tall) and every other: Sighting {
+      if is_within(read, error, other) { short.height <= other.span() <= tall.height }
+    }
+  }
+
+  if max(read.top.abs(), read.base.abs()) + error > max_angle { return none }
+  var short = try extreme_of(read), tall = short
+  for top in read.top - error..read.top + error + 1 {
+    invariant is_possible(read, error, short) and is_possible(read, error, tall)
+    invariant every other: Sighting {
+      if is_within(read, error, other) and other.top < top {
+        makes_a_tree(other) and short.height <= other.span() <= tall.height
+      }
+    }
+
+    for base in read.base - error..read.base + error + 1 {
+      invariant is_possible(read, error, short) and is_possible(read, error, tall)
+      invariant every other: Sighting {
+        if is_within(read, error, other)
+            and (other.top < top or other.top == top and other.base < base) {
+          makes_a_tree(other) and short.height <= other.span() <= tall.height
+        }
+      }
+
+      found = try extreme_of(Sighting { ..read, top, base })
+      if found.height < short.height { short = found }
+      if found.height > tall.height { tall = found }
+    }
+  }
+
+  (short, tall)
+}
+
+// The cut that the survey's trunk would get at another height.
+fn plan_at(survey: Survey, height: Height) -> Plan {
+  claim never panics
+  claim terminates
+
+  best_plan(Stem { height, trunk: survey.trunk }, survey.mill)
+}
+
+// It's none unless every error makes a tree, since a range of only some would look too sure.
+pub fn spread_of(survey: Survey) -> Spread? {
+  claim never panics
+  claim (result is not none) == is_sure_of_a_tree(survey.sighting, survey.error)
+
+  // Any angles within the error, those that were read among them, give a height in its range.
+  claim if result is some(found) {
+    every other: Sighting {
+      if is_within(survey.sighting, survey.error, other) { found.height.has(other.span()) }
+    }
+  }
+
+  // Any such height gives a volume in its range, even one that falls between two tenths of a
+  // degree.
+  claim if result is some(found) {
+    every height: Height {
+      if found.height.has(height) and plan_at(survey, height) returns plan {
+        found.volume.has(plan.volume())
+      }
+    }
+  }
+
+  (short, tall) = try extremes(survey.sighting, survey.error)
+  (least, most) = (plan_at(survey, short.height), plan_at(survey, tall.height))
+  prove every height: Height {
+    if short.height <= height <= tall.height and plan_at(survey, height) returns plan {
+      least.volume() <= plan.volume() <= most.volume()
+    }
+  } by {
+    volume_grows(survey, short.height, height)
+    volume_grows(survey, height, tall.height)
+  }
+
+  counts = misreading.cases(survey).filter_map(case => case.appraisal?.plan.logs.size)
+  Spread {
+    height: Range { low: short.height, high: tall.height },
+    volume: Range { low: least.volume(), high: most.volume() },
+    logs: Range { low: try counts.min(), high: try counts.max() },
+  }
+}
+
+proof fn volume_grows(survey: Survey, low: Height, high: Height) {
+  require low <= high
+  claim plan_at(survey, low).volume() <= plan_at(survey, high).volume()
+
+  bucking.taller_yields_no_less(
+    Stem { height: low, trunk: survey.trunk },
+    Stem { height: high, trunk: survey.trunk },
+    survey.mill,
+  )
+}

@@ -1,0 +1,62 @@
+import ./examples { first_survey }
+import ./mill
+
+fn sighted(distance: sighting.Distance, base: Angle, top: Angle) -> Survey {
+  Survey { ..first_survey, sighting: Sighting { distance, tape: :level, base, top } }
+}
+
+test "the height, the volume and the logs each get a range" {
+  expect spread_of(first_survey) == Spread {
+    height: Range { low: 2633, high: 2873 },
+    volume: Range { low: 2634, high: 2761 },
+    logs: Range { low: 4, high: 5 },
+  }
+}
+
+// 20 m away, tan 46° - tan 9° is 17.54 m, and tan 44° - tan 11° is 15.43 m.
+test "the spread is right for a base above eye level" {
+  expect spread_of(sighted(2000, 100, 450))?.height == Range { low: 1543, high: 1754 }
+}
+
+// 20 m away, tan 46° + tan 0.5° is 20.89 m, and tan 44° - tan 1.5° is 18.79 m.
+test "an error may carry the base across eye level" {
+  expect spread_of(sighted(2000, 5, 450))?.height == Range { low: 1879, high: 2089 }
+}
+
+// Along the slope, the height is 20 m × sin(top - base) / cos(top). With the top at 60°, that's
+// 40 m for a base at -30°, but only 39.96 m for the cases on either side, at -27.5° and -32.5°.
+test "along the slope, the tallest tree may lie between the nine cases" {
+  read = Sighting { distance: 2000, tape: :slope, base: -275, top: 550 }
+  survey = Survey { ..first_survey, sighting: read, error: 50 }
+  expect misreading.cases(survey).filter_map(case => case.appraisal?.tree.height).max() == 3996
+  expect spread_of(survey)?.height.high == 4000
+}
+
+test "there's no spread if an error would pass the vertical, or leave no tree" {
+  expect spread_of(sighted(100, 0, 890)) is none
+  expect spread_of(sighted(10_000, 0, 15)) is none
+}
+
+test "a taller tree never yields less" (trunk: stem.Trunk, order: mill.Mill, extra: u8) {
+  short = Survey { ..sighted(2000, 0, 450), trunk, mill: order }
+  tall = Survey { ..sighted(2000 + Int(extra), 0, 450), trunk, mill: order }
+  expect (tall.appraise().appraisal()?.plan.volume() else -1)
+    >= (short.appraise().appraisal()?.plan.volume() else 0)
+}
+
+type Share = Int where -1000 <= it <= 1000
+
+// The proof covers angles in whole tenths of a degree, but a true angle is finer than that.
+test "the height's range holds for an error of any size" (
+  survey: Survey,
+  top_off: Share,
+  base_off: Share,
+) {
+  (read, error) = (survey.sighting, F64(survey.error))
+  (short, tall) = extremes(read, survey.error) else return
+  top = ((F64(read.top) + error * F64(top_off) / 1000.0) / 10.0).to_radians()
+  base = ((F64(read.base) + error * F64(base_off) / 1000.0) / 10.0).to_radians()
+  eye_to_base = F64(read.distance) / (if read.tape == :level { base.cos() } else { 1.0 })
+  height = eye_to_base * (top - base).sin() / top.cos()
+  expect F64(short.height) - 0.501 <= height <= F64(tall.height) + 0.501
+}
