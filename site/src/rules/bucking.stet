@@ -109,6 +109,13 @@ fn cut_places(tree: Stem, mill: Mill) -> List<Bool> {
   places
 }
 
+// Roughly how long a search takes, counted in logs tried. Passing 16 heights costs about one.
+pub fn effort(tree: Stem, mill: Mill) -> Int {
+  claim 0 <= result <= 200_000
+
+  cut_places(tree, mill).count(is_place => is_place) * mill.lengths.size + tree.height / 16
+}
+
 // For each of those places, the most that can be had from the stem above a cut there.
 fn best_yields(tree: Stem, mill: Mill, places: [Bool]) -> List<Int> {
   proved require places.size == tree.height + 1

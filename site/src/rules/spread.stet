@@ -1,18 +1,21 @@
 // How far the answer can shift if each angle is off by any amount up to the error.
 //
-// The nine cases can't say that. With a tape along the slope, the tallest tree may lie between
-// them.
+// The nine cases can't say that. The count of logs may change and change back between them, and
+// with a tape along the slope, the tallest tree may lie between them.
 import ./bucking { Plan, best_plan }
-import ./misreading
+import ./log_count { LogCount, occurs }
 import ./sighting { Angle, Height, Sighting, max_angle }
 import ./stem { Stem }
 import ./survey { AngleError, Survey }
+
+// The most work that goes into cutting the stem at every height. It's about 50 ms in a browser.
+const max_effort = 600_000
 
 pub data Range { low: Int, high: Int }
 
 spec fn Range.has(self, value: Int) -> Bool { @low <= value <= @high }
 
-pub data Spread { height: Range, volume: Range, logs: Range }
+pub data Spread { height: Range, volume: Range, logs: LogCount }
 
 // Whether the other sighting differs from the one that was read by no more than the error.
 spec fn is_within(read: Sighting, error: Int, other: Sighting) -> Bool {
@@ -91,6 +94,16 @@ fn plan_at(survey: Survey, height: Height) -> Plan {
   best_plan(Stem { height, trunk: survey.trunk }, survey.mill)
 }
 
+// Whether some angles within the error give just this height and volume.
+spec fn is_reached(survey: Survey, height: Int, volume: Int) -> Bool {
+  any other: Sighting {
+    is_within(survey.sighting, survey.error, other)
+      and other.height() returns found
+      and found == height
+      and plan_at(survey, found).volume() == volume
+  }
+}
+
 // It's none unless every error makes a tree, since a range of only some would look too sure.
 pub fn spread_of(survey: Survey) -> Spread? {
   claim never panics
@@ -103,14 +116,26 @@ pub fn spread_of(survey: Survey) -> Spread? {
     }
   }
 
-  // Any such height gives a volume in its range, even one that falls between two tenths of a
-  // degree.
+  // Any such height gives a volume and a count of logs in theirs, even one that falls between two
+  // tenths of a degree.
   claim if result is some(found) {
     every height: Height {
       if found.height.has(height) and plan_at(survey, height) returns plan {
-        found.volume.has(plan.volume())
+        found.volume.has(plan.volume()) and found.logs.allows(plan.logs.size)
       }
     }
+  }
+
+  // No range is wider than it has to be, unless it says so: each end can really happen.
+  claim if result is some(found) {
+    is_reached(survey, found.height.low, found.volume.low)
+      and is_reached(survey, found.height.high, found.volume.high)
+  }
+
+  claim if result is some(found) and found.logs.is_exact {
+    (low, high) = (found.height.low, found.height.high)
+    occurs(survey.trunk, survey.mill, low, high, found.logs.fewest)
+      and occurs(survey.trunk, survey.mill, low, high, found.logs.most)
   }
 
   (short, tall) = try extremes(survey.sighting, survey.error)
@@ -124,11 +149,12 @@ pub fn spread_of(survey: Survey) -> Spread? {
     volume_grows(survey, height, tall.height)
   }
 
-  counts = misreading.cases(survey).filter_map(case => case.appraisal?.plan.logs.size)
+  effort = bucking.effort(Stem { height: tall.height, trunk: survey.trunk }, survey.mill)
+  may_cut = effort * (tall.height - short.height) <= max_effort
   Spread {
     height: Range { low: short.height, high: tall.height },
     volume: Range { low: least.volume(), high: most.volume() },
-    logs: Range { low: try counts.min(), high: try counts.max() },
+    logs: log_count.between(survey.trunk, survey.mill, least, most, may_cut),
   }
 }
 
@@ -141,4 +167,16 @@ proof fn volume_grows(survey: Survey, low: Height, high: Height) {
     Stem { height: high, trunk: survey.trunk },
     survey.mill,
   )
+}
+
+// The ranges hold the answer that the page gives for any angles within the error. That takes in
+// the angles as they were read, and each of the nine cases.
+pub proof fn holds_every_answer(survey: Survey, other: Sighting) {
+  require is_within(survey.sighting, survey.error, other)
+  claim if spread_of(survey) is some(found) {
+    survey.sighted(other).appraise() is :measured(answer)
+      and found.height.has(answer.plan.height)
+      and found.volume.has(answer.plan.volume())
+      and found.logs.allows(answer.plan.logs.size)
+  }
 }

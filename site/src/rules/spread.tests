@@ -1,5 +1,6 @@
 import ./examples { first_survey }
 import ./mill
+import ./misreading
 
 fn sighted(distance: sighting.Distance, base: Angle, top: Angle) -> Survey {
   Survey { ..first_survey, sighting: Sighting { distance, tape: :level, base, top } }
@@ -9,7 +10,7 @@ test "the height, the volume and the logs each get a range" {
   expect spread_of(first_survey) == Spread {
     height: Range { low: 2633, high: 2873 },
     volume: Range { low: 2634, high: 2761 },
-    logs: Range { low: 4, high: 5 },
+    logs: LogCount { fewest: 4, most: 5, is_exact: true },
   }
 }
 
@@ -30,6 +31,42 @@ test "along the slope, the tallest tree may lie between the nine cases" {
   survey = Survey { ..first_survey, sighting: read, error: 50 }
   expect misreading.cases(survey).filter_map(case => case.appraisal?.tree.height).max() == 3996
   expect spread_of(survey)?.height.high == 4000
+}
+
+test "a log may come and go between the nine cases" {
+  survey = Survey {
+    ..sighted(2200, -90, 410),
+    trunk: stem.Trunk { girth: 1400, taper: 70, crown: 35 },
+    mill: mill.Mill { lengths: [370, 500], minimum: 140, trim: 10, stump: 30 },
+  }
+
+  expect misreading.cases(survey).all(case => case.appraisal?.plan.logs.size == 4)
+  lower = survey.sighted(Sighting { ..survey.sighting, top: 408 })
+  expect lower.appraise().appraisal()?.plan.logs.size == 5
+  expect spread_of(survey)?.logs == LogCount { fewest: 4, most: 5, is_exact: true }
+}
+
+// The claims would allow a loose range of logs for every survey, so this keeps it to the hard ones.
+test "the range of logs is exact for an ordinary survey" {
+  eight = mill.Mill { ..first_survey.mill, lengths: [250, 300, 370, 400, 410, 470, 530, 600] }
+  expect spread_of(Survey { ..first_survey, mill: eight })?.logs.is_exact == true
+  expect spread_of(Survey { ..first_survey, error: 50 })?.logs.is_exact == true
+}
+
+test "the largest survey isn't cut at every height" {
+  survey = Survey {
+    ..sighted(14_000, 0, 450),
+    trunk: stem.Trunk { girth: 15_000, taper: 50, crown: 35 },
+    mill: mill.Mill {
+      lengths: [100, 101, 103, 107, 109, 113, 127, 131],
+      minimum: 10,
+      trim: 0,
+      stump: 0,
+    },
+  }
+
+  // 132.75 m needs at least 101 logs of 1.31 m, and 147.42 m holds at most 147 of 1 m.
+  expect spread_of(survey)?.logs == LogCount { fewest: 101, most: 147, is_exact: false }
 }
 
 test "there's no spread if an error would pass the vertical, or leave no tree" {

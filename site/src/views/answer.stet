@@ -16,6 +16,7 @@ pub view Answer() {
 
 view Figures(appraisal: Appraisal) {
   live plan = appraisal.plan
+  live logs = field_book.spread?.logs
 
   <dl>
     <div>
@@ -31,12 +32,17 @@ view Figures(appraisal: Appraisal) {
     <div>
       <dt>"Whole logs"</dt>
       <dd id="log-count">"{@plan.logs.size}"</dd>
-      <Doubt range={field_book.spread?.logs} places={0}/>
+      <Doubt
+        range={@logs.map(count => Range { low: count.fewest, high: count.most })}
+        places={0}
+        is_loose={@logs?.is_exact == false}
+      />
     </div>
   </dl>
 }
 
-view Doubt(range: Range?, places: Int) {
+// A loose range holds every answer, but its ends may never happen.
+view Doubt(range: Range?, places: Int, is_loose: Bool = false) {
   <dd class="doubt">
     <b>
       match range {
@@ -45,6 +51,7 @@ view Doubt(range: Range?, places: Int) {
         some(known) => "{decimal(known.low, places)} to {decimal(known.high, places)}"
       }
     </b>
+    if is_loose { " at worst," }
     " with {degrees(field_book.survey.error)} of error"
   </dd>
 }

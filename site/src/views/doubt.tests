@@ -1,7 +1,14 @@
-import test_tabs { css, open_tab }
+import test_tabs { BrowserTab, css, open_tab }
 import ../helpers { corners_of, sight }
 
 with test_tabs
+
+fn add_lengths(tab: BrowserTab, lengths: [Str]) {
+  for length in lengths {
+    tab.type("Log lengths", length)
+    tab.press("enter")
+  }
+}
 
 test "each of the nine cases shows its answer, and how that differs" {
   tab = open_tab("/")
@@ -42,6 +49,31 @@ test "a smaller error narrows the range" {
   ranges = tab.texts(css("dd.doubt"))
   expect ranges[0] == "27.40 to 27.64 with 0.1° of error"
   expect ranges[2] == "No change with 0.1° of error"
+}
+
+test "the range of logs takes in an error that falls between the nine cases" {
+  tab = open_tab("/")
+  sight(tab, "22", "-9", "41")
+  tab.type("Girth at chest height", "140")
+  tab.type("Taper", "0.7")
+  for length in ["4.10", "4.70", "5.30"] { tab.click("Remove: {length} m") }
+  add_lengths(tab, ["3.7", "5"])
+  expect tab.texts(css("#cases .logs")) == List.filled(9, "4 logs")
+  expect tab.texts(css("#log-count, #log-count + .doubt")) == ["4", "4 to 5 with 1.0° of error"]
+  tab.type("Angle to the top", "40.8")
+  expect tab.texts(css("#log-count")) == ["5"]
+}
+
+// The shortest tree has room for 18.61 m of logs and trim, and the tallest for 27.70 m.
+test "a range of logs that may be too wide says so" {
+  tab = open_tab("/")
+  add_lengths(tab, ["2.5", "3", "3.7", "6"])
+  tab.type("Error in each angle", "5")
+  expect tab.texts(css("dd.doubt")) == [
+    "21.82 to 33.91 with 5.0° of error",
+    "2.370 to 2.972 with 5.0° of error",
+    "3 to 10 at worst, with 5.0° of error",
+  ]
 }
 
 test "no range is given if the error could leave no tree" {

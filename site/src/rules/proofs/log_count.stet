@@ -1,0 +1,33 @@
+// Why the count of logs is within its bounds.
+part of log_count
+
+// The logs and their trim fit in the room, and leave too little of it for the shortest length.
+proof fn fills_the_room(tree: Stem, mill: Mill, shortest: Int, longest: Int, room: Int) {
+  require mill.lengths.has(shortest - mill.trim)
+  require every length in mill.lengths { shortest <= mill.trim + length <= longest }
+  require every to: Size { can_end_at(tree, mill, to) == (to <= mill.stump + room) }
+
+  spec plan = best_plan(tree, mill)
+  spec count = plan.logs.size
+  claim if room < shortest {
+    count == 0
+  } else {
+    (room - shortest) / longest < count <= room / shortest
+  }
+
+  used = plan.height - plan.top - mill.stump
+  logs_take_room(plan.logs, shortest - mill.trim, longest - mill.trim)
+  prove count * shortest <= used <= count * longest
+  if plan.logs.last() is some(last) {
+    prove can_end_at(tree, mill, last.to())
+    prove used <= room
+  }
+
+  prove not can_end_at(tree, mill, mill.stump + used + shortest)
+  prove room < used + shortest
+}
+
+proof fn logs_take_room(logs: [bucking.Log], shortest: Int, longest: Int) {
+  require every log in logs { shortest <= log.length <= longest }
+  claim logs.size * shortest <= logs.sum(log => log.length) <= logs.size * longest
+}
