@@ -24,7 +24,12 @@ pub type Plan {
   claim @stump + @logs.sum(log => log.length) + @trim + @top == @height
   claim @stump >= 0 and @trim >= 0 and @top >= 0
 
-pub fn Plan.log_length(self) -> Int { @logs.sum(log => log.length) }
+pub fn Plan.log_length(self) -> Int {
+  // These are the five figures that the page shows as a sum.
+  claim @stump + result + @trim + @top == @height
+
+  @logs.sum(log => log.length)
+}
 
 // The usable volume, in liters.
 pub fn Plan.volume(self) -> Int { @logs.sum(log => Int(log.volume)) }

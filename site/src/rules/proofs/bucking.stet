@@ -1,5 +1,14 @@
-// How the best cut of one stem compares with that of a taller one.
+// What the best cut really yields, and how that compares with a taller stem's.
 part of bucking
+
+// The volume that's reported is just what the saw would get from the plan's own lengths.
+pub proof fn volume_is_what_is_cut(tree: Stem, mill: Mill) {
+  spec plan = best_plan(tree, mill)
+  spec lengths = plan.logs.map(log => log.length)
+  claim plan.volume() == yield_of(tree, mill, mill.stump, lengths)
+
+  same_cut_yields_no_less(tree, tree, mill, plan.logs, lengths, 0)
+}
 
 // A taller tree never yields less, since the shorter one's cut could be made in it too.
 pub proof fn taller_yields_no_less(short: Stem, tall: Stem, mill: Mill) {
