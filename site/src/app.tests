@@ -1,6 +1,11 @@
 import json
-import test_tabs { BrowserTab, css, open_tab }
+import random
+import test_tabs { BrowserTab, css, open_blank_tab, open_tab }
+import ./helpers { sight }
 import ./rules/figures
+import ./rules/mill { Mill }
+import ./rules/sighting { Sighting }
+import ./rules/stem { Trunk }
 import ./rules/survey { Survey }
 
 with test_tabs
@@ -28,6 +33,18 @@ test "the distance can be taken along the slope" {
   tab = open_tab("/")
   tab.click("Along the slope")
   expect tab.texts(css("#height")) == ["26.70 m"]
+}
+
+// 25 m along a slope of 36.9° is 15.01 m up or down, and a top at 60° is 34.63 m above the eye.
+test "along the slope too, the base counts the right way on each side of eye level" {
+  tab = open_tab("/")
+  tab.click("Along the slope")
+  sight(tab, "25", "36.9", "60")
+  expect tab.texts(css("#working b"))
+    == ["34.63 m up to the top", "15.01 m up to the base", "19.62 m"]
+  sight(tab, "25", "-36.9", "60")
+  expect tab.texts(css("#working b"))
+    == ["34.63 m up to the top", "15.01 m down to the base", "49.64 m"]
 }
 
 test "a usual taper can be picked, and then edited" {
@@ -139,21 +156,86 @@ fn numbers(tab: BrowserTab, selector: Str, places: Int) -> List<Int> {
   })
 }
 
-test "for any survey, the page's own figures keep the rules" (survey: Survey) {
-  set_time_limit(120s)
-  tab = open_tab("/")
+fn open_with(survey: Survey) -> BrowserTab {
+  tab = open_blank_tab()
   tab.store(:local, "survey", json.encode(survey))
-  tab.reload()
+  tab.visit("/")
+  tab
+}
+
+// Whether the range beside a main figure holds that figure, and the same one in each case.
+fn range_holds(tab: BrowserTab, figure: Str, in_cases: Str, places: Int) -> Bool {
+  shown = numbers(tab, "{figure}, #cases {in_cases}", places)
+  range = tab.texts(css("{figure} + .doubt b"))[0]
+  if range == "Unsure" { return tab.has_text(css("#verdict"), "might make no tree") }
+  if range == "No change" {
+    return shown.size == 10 and shown.all(number => number == shown[0])
+  }
+
+  ends = range.words().list().filter_map(word => figures.read_decimal(word, places))
+  shown.size == 10 and shown.all(number => ends[0] <= number <= ends[1])
+}
+
+fn expect_rules_kept(survey: Survey) {
+  tab = open_with(survey)
   expect tab.count(css("#scene .triangle")) == 2
   [height] = numbers(tab, "#height", 2)[..] else {
     expect survey.appraise() is :refused(_)
     return
   }
 
+  plan = survey.appraise().appraisal()?.plan else panic("the page shows a tree that's refused")
+  expect height == plan.height and numbers(tab, "#volume", 3) == [plan.volume()]
+  expect numbers(tab, "#log-count", 0) == [Int(plan.logs.size)]
   parts = numbers(tab, "#account dd", 0)
   expect parts[..4].sum() == height and parts[4] == height
+  expect parts[0] == survey.mill.stump and parts[2] == plan.logs.size * survey.mill.trim
+
+  // The table shows 25 logs at a time.
+  lengths = numbers(tab, "td:nth-child(2)", 2)
+  expect lengths.size == min(plan.logs.size, 25)
+  expect lengths.all(length => survey.mill.lengths.any(ordered => ordered == length))
   expect numbers(tab, "td:nth-child(5)", 1).all(narrow => narrow >= survey.mill.minimum)
+
   expect tab.count(css("#cases li")) == 9
+  expect range_holds(tab, "#height", ".height", 2)
+  expect range_holds(tab, "#volume", ".volume", 3)
+  expect range_holds(tab, "#log-count", ".logs", 0)
+  tab.close()
+}
+
+test "for any survey, the page's own figures keep the rules" (survey: Survey) {
+  set_time_limit(120s)
+  expect_rules_kept(survey)
+}
+
+// A survey that's drawn from the whole of its type seldom has both logs and a range.
+test "for ordinary surveys on any slope, the page's own figures keep the rules" {
+  set_time_limit(120s)
+  var dice = random.new(5)
+  for _ in 0..24 {
+    base = dice.below(601) - 300
+    expect_rules_kept(Survey {
+      sighting: Sighting {
+        distance: 1500 + dice.below(1500),
+        tape: if dice.below(2) == 0 { :level } else { :slope },
+        base,
+        top: 500 + base / 2,
+      },
+      trunk: Trunk {
+        girth: 900 + dice.below(1500),
+        taper: 50 + dice.below(100),
+        crown: dice.below(60),
+      },
+      mill: Mill {
+        lengths: [250 + dice.below(150), 400 + dice.below(200)],
+        minimum: 80 + dice.below(120),
+        trim: dice.below(20),
+        stump: dice.below(50),
+      },
+      error: 1 + dice.below(30),
+    })
+  }
 }
 
 test "the page survives random use" {
