@@ -232,6 +232,8 @@ pub fn best_plan(tree: Stem, mill: Mill) -> Plan {
     invariant at <= tree.height and places[at] and at == cut_after(mill, logs, logs.size)
     invariant at == mill.stump + logs.sum(log => log.length) + logs.size * mill.trim
     invariant logs.sum(log => Int(log.volume)) + yields[at] == yields[mill.stump]
+
+    // The logs so far lie end to end.
     invariant every i, log in logs { log.from == cut_after(mill, logs, i) + mill.trim }
 
     log = best_log(tree, mill, yields, at) else break

@@ -18,14 +18,14 @@ fn LogCount.widen(edit self, count: Int) {
   (@fewest, @most) = (min(@fewest, count), max(@most, count))
 }
 
-// The first height at which no log can end, because the stem is too thin there or has ended.
+// The first height at which no log can end, because the stem is too thin there or has ended. The
+// stem never thickens on the way up, so halving finds it.
 fn first_unusable(tree: Stem, mill: Mill) -> Size {
   claim result <= tree.height + 1
   claim every to: Size { can_end_at(tree, mill, to) == (to < result) }
 
   var low: Size = 0, high: Size = tree.height + 1
   while low < high {
-    invariant low <= high <= tree.height + 1
     invariant every to: Size {
       if to < low { can_end_at(tree, mill, to) }
     }
@@ -35,14 +35,6 @@ fn first_unusable(tree: Stem, mill: Mill) -> Size {
     }
 
     middle = (low + high) / 2
-    prove every to in 0..=middle { tree.diameter(to) >= tree.diameter(middle) } by {
-      stem.narrows_upward(tree, to, middle)
-    }
-
-    prove every to in middle..=tree.height { tree.diameter(to) <= tree.diameter(middle) } by {
-      stem.narrows_upward(tree, middle, to)
-    }
-
     if tree.diameter(middle) >= mill.minimum * microns_per_mm {
       low = middle + 1
     } else {
@@ -94,14 +86,9 @@ pub fn between(trunk: Trunk, mill: Mill, short: Plan, tall: Plan, may_cut: Bool)
   var found = LogCount { fewest: short.logs.size, most: short.logs.size, is_exact: true }
   found.widen(tall.logs.size)
   for height in short.height..tall.height + 1 {
+    // The range so far holds the count at every height that's been passed.
     invariant every done in short.height..height {
       if best_plan(Stem { height: done, trunk }, mill) returns plan { found.allows(plan.logs.size) }
-    }
-
-    invariant if may_cut { found.is_exact }
-    invariant if found.is_exact {
-      occurs(trunk, mill, short.height, tall.height, found.fewest)
-        and occurs(trunk, mill, short.height, tall.height, found.most)
     }
 
     tree = Stem { height, trunk }

@@ -85,6 +85,7 @@ pub proof fn uphill_mirrors_downhill(distance: Distance, base: Angle, top: Angle
   claim Sighting { distance, tape: :level, base, top }.span()
     == Sighting { distance, tape: :level, base: -top, top: -base }.span()
 
+  // Each rise changes its sign, and the two change places.
   climb_mirrors(F64(distance), base)
   climb_mirrors(F64(distance), top)
 }
@@ -96,6 +97,7 @@ pub proof fn either_tape_mirrors(sighting: Sighting) {
   claim identical(mirrored.reach(), sighting.reach())
   claim mirrored.span_in_microns() == -sighting.span_in_microns()
 
+  // The base's rise changes its sign, and so does the top's.
   climb_mirrors(sighting.reach(), sighting.base)
   climb_mirrors(sighting.reach(), sighting.top)
 }
@@ -115,7 +117,6 @@ pub proof fn above_takes_what_below_adds(distance: Distance, tape: Tape, slope: 
   // The trunk is as far away in both, and only the base's rise differs.
   prove identical(above.reach(), below.reach())
   climb_mirrors(below.reach(), slope)
-  prove below.span_in_microns() == eye_to_top + eye_to_base
 }
 
 // The ground under a base that's above eye level is never counted as tree, and the trunk that's

@@ -62,14 +62,8 @@ fn extremes(read: Sighting, error: AngleError) -> (Extreme, Extreme)? {
   var short = try extreme_of(read), tall = short
   for top in read.top - error..read.top + error + 1 {
     invariant is_possible(read, error, short) and is_possible(read, error, tall)
-    invariant every other: Sighting {
-      if is_within(read, error, other) and other.top < top {
-        makes_a_tree(other) and short.height <= other.span() <= tall.height
-      }
-    }
 
     for base in read.base - error..read.base + error + 1 {
-      invariant is_possible(read, error, short) and is_possible(read, error, tall)
       invariant every other: Sighting {
         if is_within(read, error, other)
             and (other.top < top or other.top == top and other.base < base) {

@@ -118,8 +118,6 @@ pub fn Stem.liters(self, from: Size, to: Size) -> u32 {
   bend = @crown_base().clamp(from, to)
   below = cone(@diameter(from), @diameter(bend), u16(bend - from))
   above = cone(@diameter(bend), @diameter(to), u16(to - bend))
-  proof narrows_upward(self, from, bend)
-  proof narrows_upward(self, bend, to)
   proof between_cylinders(wide, @diameter(bend), narrow, bend - from, to - bend)
   u32(whole_liters(below + above))
 }

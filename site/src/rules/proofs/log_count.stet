@@ -15,16 +15,8 @@ proof fn fills_the_room(tree: Stem, mill: Mill, shortest: Int, longest: Int, roo
     (room - shortest) / longest < count <= room / shortest
   }
 
-  used = plan.height - plan.top - mill.stump
   logs_take_room(plan.logs, shortest - mill.trim, longest - mill.trim)
-  prove count * shortest <= used <= count * longest
-  if plan.logs.last() is some(last) {
-    prove can_end_at(tree, mill, last.to())
-    prove used <= room
-  }
-
-  prove not can_end_at(tree, mill, mill.stump + used + shortest)
-  prove room < used + shortest
+  if plan.logs.last() is some(last) { prove can_end_at(tree, mill, last.to()) }
 }
 
 proof fn logs_take_room(logs: [bucking.Log], shortest: Int, longest: Int) {

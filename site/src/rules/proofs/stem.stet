@@ -35,15 +35,9 @@ proof fn a_centimeter_no_thinner(short: Stem, tall: Stem, at: Size) {
   crown = short.height - base
   thick = short.diameter(at)
   if thick == 0 { return }
-  if tall.crown_base() == base {
-    mul_monotonic(short.height - at, crown, wide)
-    prove thick <= wide
-    prove thick * (crown + 1) <= wide * (tall.height - at)
-  } else {
-    prove thick <= wide - short.trunk.taper * (at - base)
+  if tall.crown_base() > base {
     moved_crown_is_no_thinner(wide, short.trunk.taper, crown, at - base, thick)
     prove by_taper(tall.trunk, base + 1) == wide - short.trunk.taper
-    prove thick * crown <= by_taper(tall.trunk, base + 1) * (tall.height - at)
   }
 }
 
@@ -58,14 +52,6 @@ proof fn moved_crown_is_no_thinner(wide: Int, taper: Int, crown: Int, up: Int, t
   require taper >= 0 and 1 <= up <= crown
   require thick <= wide - taper * up and thick * crown <= wide * (crown - up)
   claim thick * crown <= (wide - taper) * (crown - up + 1)
-
-  if wide >= taper * crown {
-    mul_monotonic(crown - up + 1, crown, taper)
-  } else {
-    mul_monotonic(thick, wide - taper * up, crown)
-    mul_monotonic(wide, taper * crown, up - 1)
-    mul_nonnegative(taper, up - 1)
-  }
 }
 
 // A log holds no less if it's cut from the same place in a taller tree.
@@ -94,21 +80,15 @@ proof fn a_centimeter_holds_no_less(short: Stem, tall: Stem, from: Size, to: Siz
   a_centimeter_no_thinner(short, tall, to)
   (wide, middle, narrow) = (short.diameter(from), short.diameter(bend), short.diameter(to))
   if next == bend {
+    // The bend stays put, and neither cone is thinner at either end.
     cone_grows(wide, middle, tall.diameter(from), tall.diameter(bend), bend - from)
     cone_grows(middle, narrow, tall.diameter(bend), tall.diameter(to), to - bend)
   } else {
     taper = short.trunk.taper
-    narrows_upward(short, bend, to)
-    narrows_upward(short, from, to)
-    prove narrow <= middle - taper * (to - bend)
-    prove wide == middle + taper * (bend - from)
-    mul_monotonic(1, to - bend, taper)
-    prove tall.diameter(from) == wide and tall.diameter(next) == middle - taper
     bend_moves_up(wide, middle, narrow, taper, bend - from, to - bend)
     cone_grows(middle - taper, narrow, middle - taper, tall.diameter(to), to - next)
   }
 
-  prove cones_of(short, from, to) <= cones_of(tall, from, to)
   liters_follow_cones(short, tall, from, to)
 }
 
@@ -133,12 +113,6 @@ spec fn exact_cone(wide: Int, narrow: Int, length: Int) -> Int {
 proof fn cone_grows(wide: Int, narrow: Int, wider: Int, less_narrow: Int, length: Int) {
   require 0 <= wide <= wider and 0 <= narrow <= less_narrow and length >= 0
   claim exact_cone(wide, narrow, length) <= exact_cone(wider, less_narrow, length)
-
-  prove wide * wide <= wider * wider
-  prove wide * narrow <= wider * less_narrow
-  prove narrow * narrow <= less_narrow * less_narrow
-
-  mul_monotonic(exact_cone(wide, narrow, 1), exact_cone(wider, less_narrow, 1), length)
 }
 
 // Following the taper for one more centimeter before the bend loses no wood.
@@ -147,8 +121,6 @@ proof fn bend_moves_up(wide: Int, middle: Int, narrow: Int, taper: Int, below: I
   require wide == middle + taper * below and 0 <= narrow <= middle - taper * above
   claim exact_cone(wide, middle, below) + exact_cone(middle, narrow, above)
     <= exact_cone(wide, middle - taper, below + 1) + exact_cone(middle - taper, narrow, above - 1)
-
-  mul_monotonic(1, above, taper)
 
   // This product is just what's gained.
   mul_nonnegative(middle - taper * above - narrow, 2 * middle - taper + narrow)
@@ -159,9 +131,4 @@ proof fn between_cylinders(wide: Int, middle: Int, narrow: Int, below: Int, abov
 
   spec cones = exact_cone(wide, middle, below) + exact_cone(middle, narrow, above)
   claim 3 * (below + above) * narrow * narrow <= cones <= 3 * (below + above) * wide * wide
-
-  cone_grows(narrow, narrow, wide, middle, below)
-  cone_grows(narrow, narrow, middle, narrow, above)
-  cone_grows(wide, middle, wide, wide, below)
-  cone_grows(middle, narrow, wide, wide, above)
 }

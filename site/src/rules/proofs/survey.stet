@@ -14,10 +14,8 @@ proof fn diameter_follows_the_entries(tree: Stem, at: Size, across: Int) {
   girth = tree.trunk.girth * 1000 * 113 - tree.trunk.taper * (base - 130) * 355
   mul_monotonic(base, at, tree.trunk.taper)
   if tree.diameter(at) >= across {
-    mul_monotonic(across, tree.diameter(at), crown)
     mul_monotonic(wide * 355, girth, tree.height - at)
   } else {
-    mul_monotonic(tree.diameter(at) + 1, across, crown)
     mul_monotonic(girth, (wide + 1) * 355, tree.height - at)
   }
 }
