@@ -9,8 +9,8 @@ import ./survey { AngleError }
 
 const samples = 120
 
-// `doubt` is the most that the error could put the height out. It's in micrometers, since whole
-// centimeters would make steps in the curve of a small error.
+// `doubt` is the most that any of the nine cases puts the height out. It's in micrometers, since
+// whole centimeters would make steps in the curve of a small error.
 pub data Spot { distance: Int, doubt: Int }
 
 // From `nearest` to `farthest`, the doubt is within a tenth of the least that it can be.

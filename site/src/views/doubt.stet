@@ -53,7 +53,7 @@ pub view Cases() {
 
   if field_book.appraisal is some(found) {
     <p class="muted">
-      "What the tree would yield if the true angles were higher or lower than you read them."
+      "What the tree would yield if the true angles were higher or lower than you read them. The ranges also allow for the errors between these."
     </p>
     <ul id="cases" aria-label="The answer if the true angles differ">
       for case in field_book.cases {
