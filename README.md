@@ -17,14 +17,21 @@ It's written in Stet, whose pages are experimental. It has been tried only in Ch
 
 ## The rules, and what's proved
 
-These are proved for every survey that the page accepts.
+These are proved for every survey that the page accepts, of the functions that the page calls: `Survey.appraise`, `misreading.cases` and `spread_of`. None of those can panic.
 
-- **Stump, logs, trim and leftover top add up exactly to the height,** in whole centimeters. None of them is negative, and no two logs overlap.
-- **No log is counted if its narrow end is below the mill's minimum.** That's proved of the stem's diameter, and again straight from the girth and the taper. Every log has one of the mill's lengths.
-- **No other choice or order of those lengths, cut end to end from the stump, yields more,** with each log counted in whole liters. The formula for a log's volume is only tested.
-- **A base above eye level is handled like one below it.** With such a base the height is never more than the top's rise above the eye, and with a base below, it's never less. For a distance on the level, turning the scene upside down gives the same height. That the height is right to the nearest centimeter is only tested, against the law of sines.
+- **Stump, logs, trim and leftover top add up exactly to the height,** in whole centimeters. None of them is negative. The stump and the trim are the ones that were entered, and the logs lie end to end, one trim apart.
+- **No log is counted if its narrow end is below the mill's minimum,** in the crown or below it. That's proved of the stem's diameter, and again straight from the girth, the taper and the crown. Every log has one of the mill's lengths.
+- **No log that the mill would take is left in the top.** That too is proved straight from the entries, give or take a micrometer.
+- **No other choice or order of those lengths, cut end to end from the stump, yields more,** with each log counted in whole liters. The volume that's given is what the listed logs yield, and a taller tree never yields less.
+- **The stem is neither thicker nor thinner than the entries say,** apart from a micrometer or two of rounding, and it never thickens on the way up. A log's volume is proved only to lie between the cylinders of its two ends, less rounding. That it's the volume of a cone is only tested.
+- **A base above eye level is handled like one below it,** with the distance on the level or along the slope. The trunk is as far away in both, and a base above takes from the height just what the same angle below adds. For a distance on the level, turning the scene upside down gives the same height. No proof says what a tangent or a cosine is, so that the height is right to the nearest centimeter is only tested, against the law of sines.
+- **Each of the nine cases is the answer for its shifted angles,** and the middle one is the answer as read.
+- **The ranges hold the answer as read, and the answer for any angles within the error,** in tenths of a degree. The ranges of volume and logs hold for every whole centimeter of height in the height's range. That finer angles stay in the height's range is only tested.
+- **Each end of a range can really happen,** unless the page says "at worst". For the height and the volume, some angles within the error give it, and for the logs, some height within the range does. A range is given just when all the angles within the error make a tree. That an ordinary survey doesn't get "at worst" is only tested.
 
-The rest is only tested: the crown's shape, the shifts with error, the advice on where to stand, the reading of typed numbers, and all that the page draws. Page tests read the figures and drawings back, and compare them with answers that were worked out separately.
+The rest is only tested: the advice on where to stand, dragging, the reading of typed numbers, saving and Undo, and all that the page draws. No proof covers the handing of the survey to those functions, or of their answers to the screen. Page tests read the figures and drawings back, compare them with answers that were worked out separately, and check the sum, the minimum and the ranges on generated surveys.
+
+A number's limits are checked at run time, when it's typed and when a saved survey is read.
 
 ## What the brief left open
 
@@ -32,7 +39,8 @@ The rest is only tested: the crown's shape, the shifts with error, the advice on
 - **The taper** is the diameter lost in each meter. In the crown, which is an editable share of the height, the stem narrows to a point. Without that, a slender stem would end in a thick log at its very tip. A crown of 0 gives the plain taper all the way up.
 - **Trim** is cut from each log's wide end, so the narrow end that's judged is the one that the saw leaves. It isn't counted as usable.
 - **Diameters and volumes are rounded down.** Nothing is taken off for bark, sweep or rot.
-- **The error** is 1° unless it's changed. The range covers nine cases, with each angle higher, as read or lower. If any of them makes no tree, no range is given.
+- **The error** is 1° unless it's changed. The nine cases show each angle higher, as read or lower by that much. The ranges also cover every smaller error, so they can be wider than the nine cases. If any such error makes no tree, no range is given. The chart of where to stand goes by the nine cases alone.
+- **The range of logs** takes a fresh cut for each centimeter of height, since the count can change and change back. Where that would take over about 50 ms, as with many lengths and a large error, the page gives a wider range that's sure to hold, and says "at worst".
 - **A tree** has to be over 1.3 m and at most 150 m tall, and a mill has up to eight lengths. Each field says what it takes if an entry is refused.
 - **The three usual tapers** are only starting points, and aren't figures for any species.
 
@@ -40,7 +48,8 @@ The rest is only tested: the crown's shape, the shifts with error, the advice on
 
 | In site/src | |
 |-|-|
-| rules/ | The forestry and its claims, with no vars or views. Start at survey.stet |
+| rules/ | The forestry and its claims, with no vars or views. Start at survey.stet, and at spread.stet for the ranges |
+| rules/proofs/ | The longer lemmas |
 | drawing/ | The drawings' geometry, and what a drag does |
 | field_book.stet | The saved survey, the edit in progress and Undo |
 | views/ | The page's parts, each beside its styles and tests |
