@@ -6,7 +6,7 @@ A forestry calculator that runs in the browser. It turns two sighting angles, a 
 2. **Cut it for the mill.** Give the mill's lengths, its minimum narrow end, the trim and the stump. The page finds the cut that yields the most wood.
 3. **Doubt the angles.** The stem is cut again with each angle higher and lower, and a chart shows where to stand so that an error matters least.
 
-The survey is saved in the browser, and an edit can be undone.
+The survey is saved in the browser as it's typed. An edit can be undone until the page is reloaded, or another tab changes the survey.
 
     stet run --watch    # serves it at http://127.0.0.1:8080 (needs Node 22.15 or later)
     stet prove          # proves the claims

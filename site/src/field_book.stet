@@ -1,7 +1,7 @@
 // The survey that's on the page, which is saved in the browser.
 //
-// An edit, such as typing a number or moving a slider, shows as a draft until it's over. Then it's
-// either kept or dropped as a whole.
+// The page shows only what's saved, so each key and each move of a slider is saved as it's made. A
+// whole edit, such as typing a number, is still one step to undo or to call off.
 import storage
 import extra/undo
 import widgets/toasts
@@ -14,20 +14,22 @@ import ./rules/survey { Survey }
 live saved = storage.slot("survey", examples.first_survey, on.outside_change: forget_edits())
 
 var history = undo.History<Survey>.new()
-var draft: Survey? = none
+
+// The survey as it was when the edit that's under way began.
+var before_edit: Survey? = none
 
 // The field that's being typed in, and its text, which may not be a number yet.
 var typing: (Entry, Text)? = none
 
-pub live survey = @draft else @saved.value
+pub live survey = @saved.value
 pub live outcome = @survey.appraise()
 pub live appraisal = @outcome.appraisal()
 pub live cases = misreading.cases(@survey)
 pub live spread = spread_of(@survey)
 
-live has_unkept_change = @survey != @saved.value
-pub live can_undo = @has_unkept_change or @history.can_undo()
-pub live can_redo = not @has_unkept_change and @history.can_redo()
+live is_mid_change = @before_edit is some(before) and before != @survey
+pub live can_undo = @is_mid_change or @history.can_undo()
+pub live can_redo = not @is_mid_change and @history.can_redo()
 
 pub fn typed_in(entry: Entry) -> Text? {
   (field, text) = try @typing
@@ -35,49 +37,59 @@ pub fn typed_in(entry: Entry) -> Text? {
 }
 
 pub fn type_in(entry: Entry, text: Str) {
+  if typed_in(entry) is none { finish_edit() }
   @typing = (entry, text)
 
   // On the way to a refused "250" came a good "25", which mustn't be left standing.
-  @draft = entry.quantity.read(text).map(number => entry.set(@saved.value, number))
+  before = copy (@before_edit else @survey)
+  save(entry.quantity.read(text).map(number => entry.set(before, number)) else before)
 }
 
-pub fn preview(take next: Survey) {
-  @typing = none
-  @draft = next
+// One move of a slider or a drag.
+pub fn adjust(take next: Survey) {
+  if @typing is not none { finish_edit() }
+  save(next)
 }
 
-pub fn drop_draft() { (@draft, @typing) = (none, none) }
-
-pub fn keep_draft() {
-  if @typing is some((entry, _)) and @draft is none { explain_refusal(entry) }
-  if @draft is some(next) and next != @saved.value {
-    @history.record(@saved.value)
-    @saved.set(next)
-  }
-
-  drop_draft()
+fn save(take next: Survey) {
+  if @before_edit is none { @before_edit = @survey }
+  if next != @survey { @saved.set(next) }
 }
+
+pub fn cancel_edit() {
+  if @before_edit is some(before) { save(before) }
+  end_edit()
+}
+
+pub fn finish_edit() {
+  if @typing is some((entry, text)) and entry.quantity.read(text) is none { explain_refusal(entry) }
+  if @before_edit is some(before) and before != @survey { @history.record(before) }
+  end_edit()
+}
+
+fn end_edit() { (@before_edit, @typing) = (none, none) }
 
 pub fn change(take next: Survey) {
-  preview(next)
-  keep_draft()
+  finish_edit()
+  save(next)
+  finish_edit()
 }
 
 pub fn step_back() {
-  keep_draft()
+  finish_edit()
   var shown = copy @saved.value
   if @history.undo(edit shown) { @saved.set(shown) }
 }
 
 pub fn step_forward() {
-  keep_draft()
+  finish_edit()
   var shown = copy @saved.value
   if @history.redo(edit shown) { @saved.set(shown) }
 }
 
-// Another tab has changed the survey, and a draft or an Undo from before that would erase its work.
+// Another tab has changed the survey, and going back to before that would erase its work.
 fn forget_edits() {
-  drop_draft()
+  end_edit()
   @history.clear()
 }
 

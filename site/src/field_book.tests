@@ -1,3 +1,4 @@
+import random
 import test_tabs { BrowserTab, css, open_tab }
 import ./helpers { sight }
 
@@ -30,65 +31,91 @@ test "a slider that's let go where it began keeps its value when another is type
   expect (tab.value("Distance"), tab.texts(css("#height"))) == ("60", ["20.66 m"])
 }
 
-type Nudge = Int where 1 <= it <= 9
-
-// A step leaves its edit unfinished, for the next one to interrupt.
-type Step =
-  | type_number(Entry, Nudge)
-  | type_nonsense(Entry)
-  | slide_top(Nudge)
-  | wiggle_distance
-  | enter
-  | escape
-  | example
-  | undo
-  | redo
-
-type Steps = List<Step> where it.size <= 8
-
-fn take_step(tab: BrowserTab, step: Step) {
-  match step {
-    :type_number(entry, nudge) => {
-      tab.type(entry.label, entry.quantity.write(entry.get(examples.first_survey) + nudge))
-    }
-    :type_nonsense(entry) => tab.type(entry.label, "12x")
-    :slide_top(nudge) => tab.type("Angle to the top slider", "{450 + nudge}")
-    :wiggle_distance => tab.fire_event("Distance slider", "input")
-    :enter => tab.press("enter")
-    :escape => tab.press("escape")
-    :example => tab.click("Base above eye")
-    :undo => if tab.is_enabled("Undo") { tab.click("Undo") }
-    :redo => if tab.is_enabled("Redo") { tab.click("Redo") }
-  }
+test "a slider that's let go where it began is still one step to undo" {
+  tab = open_tab("/")
+  slide_from_80_to_60(tab)
+  tab.type("Angle to the top slider", "300")
+  tab.click("Undo")
+  expect (tab.value("Distance"), tab.value("Angle to the top")) == ("60", "19")
+  tab.click("Undo")
+  expect tab.value("Distance") == "80"
 }
 
-// She begins past the end of the distance's slider, so that even a wiggle of it is an edit.
-fn open_after(steps: [Step]) -> BrowserTab {
+test "a number that's called off or refused isn't left in what's saved" {
   tab = open_tab("/")
-  sight(tab, "80", "0", "19")
-  for step in steps { take_step(tab, step) }
-  tab
+  tab.type("Distance", "30")
+  tab.press("escape")
+  tab.type("Girth at chest height", "2000")
+  tab.reload()
+  expect (tab.value("Distance"), tab.value("Girth at chest height")) == ("24", "160")
+}
+
+test "calling off a number never takes back another tab's work" {
+  (tab, other) = (open_tab("/"), open_tab("/"))
+  tab.type("Distance", "30")
+  other.click("Stout")
+  tab.press("escape")
+  expect (other.value("Distance"), other.value("Taper")) == ("30", "1.7")
+}
+
+test "edits build on each other, and can be undone, even if nothing can be saved" {
+  tab = open_tab("/")
+  tab.set_storage_full(true)
+  sight(tab, "20", "0", "45")
+  expect tab.texts(css("#height")) == ["20.00 m"]
+  tab.click("Undo")
+  expect (tab.value("Distance"), tab.value("Angle to the top")) == ("20", "41.9")
+}
+
+fn type_somewhere(tab: BrowserTab, entry: Entry, edit dice: random.Rng) {
+  number = entry.get(examples.first_survey) + 1 + dice.below(9)
+  tab.type(entry.label, if dice.below(3) == 0 { "1x" } else { entry.quantity.write(number) })
+}
+
+// Each step leaves its edit unfinished, for the next one to interrupt.
+fn take_steps(tab: BrowserTab, edit dice: random.Rng) {
+  for _ in 0..=dice.below(4) {
+    match dice.below(10) {
+      0..=2 => type_somewhere(tab, Entry.all[dice.below(Entry.all.size)], edit dice)
+      3 => tab.type("Angle to the top slider", "{200 + dice.below(100)}")
+      4 => {
+        // That's past the slider's end, so even a wiggle of its thumb is an edit.
+        tab.type("Distance", "80")
+        tab.fire_event("Distance slider", "input")
+      }
+      5 => tab.press("enter")
+      6 => tab.press("escape")
+      7 => tab.click("Base above eye")
+      8 => if tab.is_enabled("Undo") { tab.click("Undo") }
+      else => if tab.is_enabled("Redo") { tab.click("Redo") }
+    }
+  }
 }
 
 fn answers(tab: BrowserTab) -> List<Text> { tab.texts(css(".answer, #working, #account")) }
 
-test "whatever she was in the middle of, a reload shows the same answers" (steps: Steps) {
+test "whatever she was in the middle of, a reload shows the same answers" {
   set_time_limit(120s)
-  tab = open_after(steps)
-  shown = answers(tab)
-  tab.reload()
-  expect answers(tab) == shown
+  tab = open_tab("/")
+  var dice = random.new(1)
+  for _ in 0..40 {
+    take_steps(tab, edit dice)
+    shown = answers(tab)
+    tab.reload()
+    expect answers(tab) == shown
+  }
 }
 
-test "whatever she was in the middle of, typing in one field changes no other" (
-  steps: Steps,
-  entry: Entry,
-  is_number: Bool,
-) {
+test "whatever she was in the middle of, typing in one field changes no other" {
   set_time_limit(120s)
-  tab = open_after(steps)
-  others = Entry.all.filter(other => other != entry and tab.value(other.label) != "12x")
-  shown = others.map(other => tab.value(other.label))
-  take_step(tab, if is_number { :type_number(entry, 5) } else { :type_nonsense(entry) })
-  expect others.map(other => tab.value(other.label)) == shown
+  tab = open_tab("/")
+  var dice = random.new(2)
+  for _ in 0..40 {
+    take_steps(tab, edit dice)
+    entry = Entry.all[dice.below(Entry.all.size)]
+    others = Entry.all.filter(other => other != entry and tab.value(other.label) != "1x")
+    shown = others.map(other => tab.value(other.label))
+    type_somewhere(tab, entry, edit dice)
+    expect others.map(other => tab.value(other.label)) == shown
+  }
 }

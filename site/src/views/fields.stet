@@ -23,9 +23,9 @@ pub view NumberField(entry: Entry, hint: Str, slider: Slider? = none, children: 
         aria-describedby="hint-{entry.name}"
         value={@typed else @quantity.write(@number)}
         on.input={field_book.type_in(entry, value)}
-        on.blur={if @typed is not none { field_book.keep_draft() }}
-        on.keydown.enter={field_book.keep_draft()}
-        on.keydown.escape={field_book.drop_draft()}
+        on.blur={if @typed is not none { field_book.finish_edit() }}
+        on.keydown.enter={field_book.finish_edit()}
+        on.keydown.escape={if @typed is not none { field_book.cancel_edit() }}
       />
       <span>{@quantity.unit}</span>
     </div>
@@ -41,8 +41,10 @@ pub view NumberField(entry: Entry, hint: Str, slider: Slider? = none, children: 
         max={range.high}
         step={range.step}
         value={@number}
-        on.input={field_book.preview(entry.set(field_book.survey, value))}
-        on.change={field_book.keep_draft()}
+        on.input={field_book.adjust(entry.set(field_book.survey, value))}
+        on.change={field_book.finish_edit()}
+        // There's no change event if the thumb is let go where it began.
+        on.pointerup={field_book.finish_edit()}
       />
     }
     children()

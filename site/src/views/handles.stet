@@ -32,7 +32,7 @@ fn point_of(event: PointerEvent) -> Point {
 pub fn begin(event: PointerEvent) {
   grip = replace(edit @pressed, none) else return
   if @drag is not none or event.button != 0 { return }
-  field_book.keep_draft()
+  field_book.finish_edit()
   sighting = field_book.survey.sighting
   @drag = Drag { grip, pointer: event.id, from: point_of(event), sighting, camera: @lens }
 }
@@ -40,19 +40,19 @@ pub fn begin(event: PointerEvent) {
 pub fn follow(event: PointerEvent) {
   if @drag is some(held) and held.pointer == event.id {
     sighting = held.sighting_at(point_of(event)) else return
-    field_book.preview(field_book.survey.sighted(sighting))
+    field_book.adjust(field_book.survey.sighted(sighting))
   }
 }
 
 pub fn finish(event: PointerEvent) {
   if @drag?.pointer != event.id { return }
-  field_book.keep_draft()
+  field_book.finish_edit()
   settle()
 }
 
 pub fn abandon() {
   if @drag is none { return }
-  field_book.drop_draft()
+  field_book.cancel_edit()
   settle()
 }
 
