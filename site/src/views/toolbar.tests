@@ -45,3 +45,10 @@ test "Undo never takes back another tab's work" {
   expect (tab.value("Distance"), tab.value("Taper")) == ("7", "1.7")
   expect tab.is_disabled("Undo")
 }
+
+// Without that word, "Base above eye" reads as a setting for her own tree.
+test "on a phone too, the examples are called examples" {
+  tab = open_tab("/")
+  tab.resize(360, 740)
+  expect tab.is_visible("Examples")
+}
