@@ -149,6 +149,16 @@ test "the page fits a phone" {
   expect not tab.overflows_horizontally(css(".logs"))
 }
 
+test "a phone shows every word that a wide screen does, but for each log's place" {
+  tab = open_tab("/")
+  wording = css("main :not(:has(*), :is(th, td):nth-child(3), :is(th, td):nth-child(3) *)")
+  wide = tab.texts(wording)
+  expect wide.has("Minimum narrow end")
+  tab.resize(360, 740)
+  narrow = tab.texts(wording)
+  expect wide.filter(text => not narrow.has(text)) == []
+}
+
 // Reads back figures such as "2,752 cm" as counts of their last decimal place.
 fn numbers(tab: BrowserTab, selector: Str, places: Int) -> List<Int> {
   tab.texts(css(selector)).map(text => {
