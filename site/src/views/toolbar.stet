@@ -5,7 +5,7 @@ import ../rules/examples { Example, first_survey }
 
 pub view Toolbar() {
   <div class="toolbar">
-    <span class="muted wide-only">"Examples"</span>
+    <span class="muted">"Examples"</span>
     <div class="segmented" role="group" aria-label="Example sightings">
       for example in Example.all {
         <button
