@@ -18,3 +18,12 @@ test "the advice allows for the slope" {
 test "there's no advice without a tree" {
   expect advise(Sighting { distance: 2000, tape: :level, base: 450, top: 0 }, 10) is none
 }
+
+// On the flat, her eye is 1.6 m up, so from 3 m away she looks down 28.1° to the base. A separate
+// search of that ground finds a least doubt of 1.287 m, and a good place from 12.0 to 28.8 m.
+test "looking down at a base that's close by doesn't make flat ground a slope" {
+  advice = advise(Sighting { distance: 300, tape: :level, base: -281, top: 833 }, 10)
+    else panic("that's a tree")
+  expect 127 <= advice.least / 10_000 <= 129
+  expect 1170 < advice.nearest < 1260 and 2770 < advice.farthest < 2960
+}
