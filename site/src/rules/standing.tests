@@ -27,3 +27,34 @@ test "looking down at a base that's close by doesn't make flat ground a slope" {
   expect 127 <= advice.least / 10_000 <= 129
   expect 1170 < advice.nearest < 1260 and 2770 < advice.farthest < 2960
 }
+
+// The ground's rise toward the tree is a percentage, and the other two are in meters.
+type Grade = Int where -50 <= it <= 50
+type Tall = Int where 6 <= it <= 40
+type Away = Int where 3 <= it <= 60
+
+// What she would read on that hillside, with her eye 1.6 m above it.
+fn read_from(away: Away, grade: Grade, tall: Tall, tape: sighting.Tape) -> Sighting {
+  (reach, base) = (F64(away * 100), F64(away * grade - 160))
+  Sighting {
+    distance: (if tape == :level { reach } else { reach.hypot(base) }).round().to_int_clamped(),
+    tape,
+    base: (base.atan2(reach).to_degrees() * 10.0).round().to_int_clamped(),
+    top: ((base + F64(tall * 100)).atan2(reach).to_degrees() * 10.0).round().to_int_clamped(),
+  }
+}
+
+// Her angles are rounded, and the chart's places are about 3% apart, so the two differ a little.
+test "one tree on one hillside gets the same advice, wherever she stands" (
+  grade: Grade,
+  tall: Tall,
+  tape: sighting.Tape,
+  here: Away,
+  there: Away,
+) {
+  first = advise(read_from(here, grade, tall, tape), 10) else panic("that's a tree")
+  second = advise(read_from(there, grade, tall, tape), 10) else panic("that's a tree")
+  expect (first.least - second.least).abs() * 100 <= first.least * 5
+  expect (first.nearest - second.nearest).abs() * 100 <= first.nearest * 10
+  expect (first.farthest - second.farthest).abs() * 100 <= first.farthest * 10
+}
