@@ -39,7 +39,8 @@ A number's limits are checked at run time, when it's typed and when a saved surv
 - **The taper** is the diameter lost in each meter. In the crown, which is an editable share of the height, the stem narrows to a point. Without that, a slender stem would end in a thick log at its very tip. A crown of 0 gives the plain taper all the way up.
 - **Trim** is cut from each log's wide end, so the narrow end that's judged is the one that the saw leaves. It isn't counted as usable.
 - **Diameters and volumes are rounded down.** Nothing is taken off for bark, sweep or rot.
-- **The error** is 1° unless it's changed. The nine cases show each angle higher, as read or lower by that much. The ranges also cover every smaller error, so they can be wider than the nine cases. If any such error makes no tree, no range is given. The chart of where to stand goes by the nine cases alone.
+- **The error** is 1° unless it's changed. The nine cases show each angle higher, as read or lower by that much. The ranges also cover every smaller error, so they can be wider than the nine cases. If any such error makes no tree, no range is given.
+- **The chart of where to stand** takes her eye to be 1.6 m above the ground, and the slope to run evenly from her feet to the base. It goes by the nine cases alone, which can put it about 1% low at 5° of error.
 - **The range of logs** takes a fresh cut for each centimeter of height, since the count can change and change back. Where that would take over about 50 ms, as with many lengths and a large error, the page gives a wider range that's sure to hold, and says "at worst".
 - **A tree** has to be over 1.3 m and at most 150 m tall, and a mill has up to eight lengths. Each field says what it takes if an entry is refused.
 - **The three usual tapers** are only starting points, and aren't figures for any species.

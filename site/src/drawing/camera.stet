@@ -1,12 +1,10 @@
 // Fits a sighting into the scene. Both axes have the same scale, so the angles are drawn true.
 import ../rules/sighting { Sighting, max_angle }
+import ../rules/standing { eye_height }
 import ./shapes { Point }
 
 pub const scene_width = 840.0
 pub const scene_height = 520.0
-
-// This only places the figure and the ground. No result depends on it.
-pub const eye_height = 160.0
 
 // The margins leave room for the crown and the labels.
 const left_margin = 90.0

@@ -4,10 +4,13 @@
 // is simply wide. The best place is in between.
 import ./aiming
 import ./misreading { misreadings }
-import ./sighting { Sighting }
+import ./sighting { Sighting, min_distance }
 import ./survey { AngleError }
 
 const samples = 120
+
+// This places the ground under her, in centimeters. The height and the logs don't depend on it.
+pub const eye_height = 160.0
 
 // `doubt` is the most that any of the nine cases puts the height out. It's in micrometers, since
 // whole centimeters would make steps in the curve of a small error.
@@ -26,14 +29,15 @@ fn spot_of(sighting: Sighting, error: AngleError) -> Spot? {
   Spot { distance: sighting.distance, doubt }
 }
 
-// The places along her line of sight to the base, which is to say on the same slope. They're
-// closer together near the tree, where the doubt changes fastest.
+// The places on the slope that runs from her feet to the base. They're closer together near the
+// tree, where the doubt changes fastest.
 fn spots_along(sighting: Sighting, error: AngleError) -> List<Spot> {
   (reach, height) = (sighting.reach(), F64(sighting.span()))
-  (first, last) = (height / 20.0, max(2.5 * height, 1.1 * reach))
+  grade = (F64(sighting.base_rise()) + eye_height) / reach
+  (first, last) = (max(height / 20.0, F64(min_distance)), max(2.5 * height, 1.1 * reach))
   List.filled_by(samples + 1, i => F64(i) / F64(samples)).filter_map(share => {
     back = first * (last / first).pow(share) - reach
-    there = try aiming.walked(sighting, back, -back / reach * F64(sighting.base_rise()))
+    there = try aiming.walked(sighting, back, -back * grade)
     spot_of(there, error)
   })
 }

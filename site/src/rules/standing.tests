@@ -9,10 +9,11 @@ test "the advice agrees with calculus" {
 }
 
 // With the base at 30°, the doubt is least at h × cos 30° / √2, and is e × h × (2√2 + 1) / cos 30°.
+// That's 77.2 cm for an eye on the ground. With it 1.6 m up, a separate search finds 76.9 cm.
 test "the advice allows for the slope" {
   advice = advise(Sighting { distance: 8660, tape: :level, base: 300, top: 600 }, 1)
     else panic("that's a tree")
-  expect advice.least / 10_000 == 77
+  expect advice.least / 10_000 == 76
 }
 
 test "there's no advice without a tree" {
@@ -44,7 +45,14 @@ fn read_from(away: Away, grade: Grade, tall: Tall, tape: sighting.Tape) -> Sight
   }
 }
 
-// Her angles are rounded, and the chart's places are about 3% apart, so the two differ a little.
+// The least doubt and the two ends of the good places. They're shares of the height that she finds,
+// since from far off her rounded angles make a small tree a few percent taller or shorter.
+fn advised(read: Sighting) -> List<F64> {
+  advice = advise(read, 10) else panic("that's a tree")
+  [advice.least, advice.nearest, advice.farthest].map(figure => F64(figure) / F64(read.span()))
+}
+
+// The chart's places are about 3% apart, so the two differ a little.
 test "one tree on one hillside gets the same advice, wherever she stands" (
   grade: Grade,
   tall: Tall,
@@ -52,9 +60,7 @@ test "one tree on one hillside gets the same advice, wherever she stands" (
   here: Away,
   there: Away,
 ) {
-  first = advise(read_from(here, grade, tall, tape), 10) else panic("that's a tree")
-  second = advise(read_from(there, grade, tall, tape), 10) else panic("that's a tree")
-  expect (first.least - second.least).abs() * 100 <= first.least * 5
-  expect (first.nearest - second.nearest).abs() * 100 <= first.nearest * 10
-  expect (first.farthest - second.farthest).abs() * 100 <= first.farthest * 10
+  first = advised(read_from(here, grade, tall, tape))
+  second = advised(read_from(there, grade, tall, tape))
+  for i, tolerance in [0.03, 0.08, 0.08] { expect (second[i] / first[i]).is_near(1.0, tolerance) }
 }

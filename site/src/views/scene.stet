@@ -1,9 +1,10 @@
 // The drawing of the surveyor, the tree and the two sighting triangles.
-import ../drawing/camera { Corners, eye_height, scene_height, scene_width }
+import ../drawing/camera { Corners, scene_height, scene_width }
 import ../drawing/shapes { Point, arc, outline }
 import ../field_book
 import ../rules/figures { degrees, meters, signed }
 import ../rules/sighting { Sighting }
+import ../rules/standing { eye_height }
 import ./handles { Handles }
 import ./landscape { Backdrop, Ground, StandingTree, Surveyor }
 

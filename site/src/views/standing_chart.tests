@@ -6,9 +6,9 @@ with test_tabs
 test "the advice depends on where she stands" {
   tab = open_tab("/")
 
-  // A finer search gives 12.9 to 28.7 m. The chart's places are about 3% apart.
+  // A finer search gives 12.3 to 27.8 m. The chart's places are about 3% apart.
   expect tab.texts(css("#advice")) == [
-    "You're well placed. On this slope, the error matters least from about 13.1 to 28.5 m away.",
+    "You're well placed. On this slope, the error matters least from about 12.6 to 27.6 m away.",
   ]
   tab.click("Too close")
   expect tab.has_text(css("#advice"), "Step back.")
