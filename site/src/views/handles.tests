@@ -111,3 +111,13 @@ test "dragging the surveyor toward the tree shortens the distance and steepens t
   pull(tab, :eye, tree_units / 2.0, 0.0)
   expect readings(tab) == ["10.8", "0", "63.4"]
 }
+
+test "the base's ring moves the base, even if the tree is drawn small" {
+  tab = open_scene()
+  sight(tab, "60", "-1", "2")
+  base = corners_of(tab, "#scene .base .triangle")[2]
+  tab.point_at(css("#scene"), base.x, base.y)
+  tab.pointer_down()
+  tab.point_at(css("#scene"), base.x, base.y + 9.0)
+  expect readings(tab) == ["60", "-2", "2"]
+}
