@@ -121,3 +121,25 @@ test "the base's ring moves the base, even if the tree is drawn small" {
   tab.point_at(css("#scene"), base.x, base.y + 9.0)
   expect readings(tab) == ["60", "-2", "2"]
 }
+
+test "however crowded the scene is, a press in the middle of a ring takes hold of that ring" {
+  set_time_limit(120s)
+  tab = open_scene()
+
+  // Far and near, with the tree above eye level, across it and below it.
+  for (distance, base, top) in [
+    ("200", "0", "1"), ("100", "20", "22"), ("60", "-31", "-29"), ("24", "-14", "41.9"),
+    ("2", "-30", "86"), ("1", "-88", "0"), ("1", "-88", "-60"), ("1", "20", "88"),
+  ] {
+    sight(tab, distance, base, top)
+    wait(1s)
+    for grip in Grip.all {
+      ring = css(".handle.{grip.name} .ring")
+      middle = ["cx", "cy"].map(name => tab.attribute(ring, name)?.to_float() else panic("{name}"))
+      tab.point_at(css("#scene"), middle[0], middle[1])
+      tab.pointer_down()
+      expect tab.count(css(".handle.{grip.name}.held")) == 1
+      tab.pointer_up()
+    }
+  }
+}
