@@ -73,18 +73,20 @@ action settle() {
 }
 
 pub view Handles(corners: Corners, stature: F64) {
-  <Handle
-    grip={:eye}
-    at={corners.eye.moved(-stature * 0.06, stature * 0.45)}
-    radius={max(24.0, min(stature * 0.6, 40.0))}
-  />
-  <Handle grip={:base} at={corners.base} radius={9.0}/>
-  <Handle grip={:top} at={corners.top} radius={9.0}/>
+  live waist = corners.eye.moved(-stature * 0.06, stature * 0.45)
+
+  <Handle grip={:eye} at={@waist} radius={max(24.0, min(stature * 0.6, 40.0))} beneath={[]}/>
+  <Handle grip={:base} at={corners.base} radius={9.0} beneath={[@waist]}/>
+  <Handle grip={:top} at={corners.top} radius={9.0} beneath={[@waist, corners.base]}/>
 }
 
-view Handle(grip: Grip, at: Point, radius: F64) {
+// A handle reaches at most halfway to those that are drawn beneath it, or it would take their
+// presses.
+view Handle(grip: Grip, at: Point, radius: F64, beneath: [Point]) {
+  live gap = beneath.map(other => (other.x - at.x).hypot(other.y - at.y)).min() else scene_width
+
   <g class="handle {grip.name}" class.held={@drag?.grip == grip} on.pointerdown={@pressed = grip}>
-    <circle class="reach" cx={at.x} cy={at.y} r={radius + 22.0}/>
+    <circle class="reach" cx={at.x} cy={at.y} r={min(radius + 22.0, @gap / 2.0)}/>
     <circle class="ring" cx={at.x} cy={at.y} r={radius}/>
   </g>
 }
