@@ -1,4 +1,4 @@
-import test_tabs { BrowserTab, css, open_tab }
+import test_tabs { BrowserTab, css, open_tab, wait }
 import ../helpers { corners_of, sight }
 
 with test_tabs
@@ -74,6 +74,23 @@ test "a range of logs that may be too wide says so" {
     "2.370 to 2.972 with 5.0° of error",
     "3 to 10 at worst, with 5.0° of error",
   ]
+}
+
+// A separate search finds five logs at every height in the range, which is 26.59 to 29.00 m.
+test "an ordinary tree for a mill with eight lengths gets its true range of logs" {
+  tab = open_tab("/")
+  tab.click("Along the slope")
+  sight(tab, "26.95", "-10.1", "41")
+  add_lengths(tab, ["2.5", "3", "3.7", "4", "6"])
+  for (label, number) in [
+    ("Girth at chest height", "241.8"), ("Taper", "1.23"), ("Crown", "4"),
+    ("Minimum narrow end", "16.6"), ("Trim on each log", "15"), ("Stump height", "9"),
+  ] {
+    tab.type(label, number)
+  }
+
+  wait(1s)
+  expect tab.texts(css("#log-count, #log-count + .doubt")) == ["5", "No change with 1.0° of error"]
 }
 
 test "no range is given if the error could leave no tree" {
