@@ -132,6 +132,13 @@ pub fn spread_of(survey: Survey) -> Spread? {
       and occurs(survey.trunk, survey.mill, low, high, found.logs.most)
   }
 
+  // Whatever the mill, the range of logs is exact for up to 60 m of tree and 10 m of doubt.
+  claim if result is some(found) {
+    if found.height.high <= 6000 and found.height.high - found.height.low <= 1000 {
+      found.logs.is_exact
+    }
+  }
+
   (short, tall) = try extremes(survey.sighting, survey.error)
   (least, most) = (plan_at(survey, short.height), plan_at(survey, tall.height))
   prove every height: Height {
