@@ -27,7 +27,8 @@ These are proved for every survey that the page accepts, of the functions that t
 - **A base above eye level is handled like one below it,** with the distance on the level or along the slope. The trunk is as far away in both, and a base above takes from the height just what the same angle below adds. For a distance on the level, turning the scene upside down gives the same height. No proof says what a tangent or a cosine is, so that the height is right to the nearest centimeter is only tested, against the law of sines.
 - **Each of the nine cases is the answer for its shifted angles,** and the middle one is the answer as read.
 - **The ranges hold the answer as read, and the answer for any angles within the error,** in tenths of a degree. The ranges of volume and logs hold for every whole centimeter of height in the height's range. That finer angles stay in the height's range is only tested.
-- **Each end of a range can really happen,** unless the page says "at worst". For the height and the volume, some angles within the error give it, and for the logs, some height within the range does. A range is given just when all the angles within the error make a tree. That an ordinary survey doesn't get "at worst" is only tested.
+- **Each end of a range can really happen,** unless the page says "at worst". For the height and the volume, some angles within the error give it, and for the logs, some height within the range does. A range is given just when all the angles within the error make a tree.
+- **The full search gives an exact range of logs for any mill,** if the height's range is at most 10 m wide and ends by 60 m. That the page runs that search and shows its answer is only tested.
 
 The rest is only tested: the advice on where to stand, dragging, the reading of typed numbers, saving and Undo, and all that the page draws. No proof covers the handing of the survey to those functions, or of their answers to the screen. Page tests read the figures and drawings back, compare them with answers that were worked out separately, and check the sum, the minimum and the ranges on generated surveys.
 
@@ -41,7 +42,7 @@ A number's limits are checked at run time, when it's typed and when a saved surv
 - **Diameters and volumes are rounded down.** Nothing is taken off for bark, sweep or rot.
 - **The error** is 1° unless it's changed. The nine cases show each angle higher, as read or lower by that much. The ranges also cover every smaller error, so they can be wider than the nine cases. If any such error makes no tree, no range is given.
 - **The chart of where to stand** takes her eye to be 1.6 m above the ground, and the slope to run evenly from her feet to the base. It goes by the nine cases alone, which can put it about 1% low at 5° of error.
-- **The range of logs** takes a fresh cut for each centimeter of height, since the count can change and change back. Where that would take over about 50 ms, as with many lengths and a large error, the page gives a wider range that's sure to hold, and says "at worst".
+- **The range of logs** takes a fresh cut for each centimeter of height, since the count can change and change back. Where that would take over about 50 ms, as it may with five lengths or more, the page first gives a wider range that's sure to hold, and says "at worst". Once the edits pause, a full search in the background replaces it, usually within a second. "At worst" stays if even that would take more than several seconds.
 - **A tree** has to be over 1.3 m and at most 150 m tall, and a mill has up to eight lengths. Each field says what it takes if an entry is refused.
 - **The three usual tapers** are only starting points, and aren't figures for any species.
 

@@ -3,12 +3,13 @@
 // The page shows only what's saved, so each key and each move of a slider is saved as it's made. A
 // whole edit, such as typing a number, is still one step to undo or to call off.
 import storage
+import worker
 import extra/undo
 import widgets/toasts
 import ./rules/entries { Entry }
 import ./rules/examples
 import ./rules/misreading
-import ./rules/spread { spread_of }
+import ./rules/spread { Spread, spread_of }
 import ./rules/survey { Survey }
 
 live saved = storage.slot("survey", examples.first_survey, on.outside_change: forget_edits())
@@ -25,7 +26,28 @@ pub live survey = @saved.value
 pub live outcome = @survey.appraise()
 pub live appraisal = @outcome.appraisal()
 pub live cases = misreading.cases(@survey)
-pub live spread = spread_of(@survey)
+
+live quick_spread = spread_of(@survey, search: :quick)
+
+// What the latest patient search found, and the survey that it's true of.
+var searched: (Survey, Spread?)? = none
+
+pub live spread = if @searched is some((of, found)) and of == @survey {
+  found
+} else {
+  @quick_spread
+}
+
+// A range of logs that's too slow to work out at each move of a slider is found once she pauses.
+task search_patiently {
+  run while @quick_spread?.logs.is_exact == false
+  restart on @survey
+
+  await sleep(300ms)
+  asked = copy @survey
+  found = await worker.run(() => (asked, spread_of(asked, search: :patient))) else return
+  @searched = found
+}
 
 live is_mid_change = @before_edit is some(before) and before != @survey
 pub live can_undo = @is_mid_change or @history.can_undo()

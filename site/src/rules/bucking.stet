@@ -116,7 +116,7 @@ fn cut_places(tree: Stem, mill: Mill) -> List<Bool> {
 
 // Roughly how long a search takes, counted in logs tried. Passing 16 heights costs about one.
 pub fn effort(tree: Stem, mill: Mill) -> Int {
-  claim 0 <= result <= 200_000
+  claim 0 <= result <= 9 * (tree.height + 1)
 
   cut_places(tree, mill).count(is_place => is_place) * mill.lengths.size + tree.height / 16
 }

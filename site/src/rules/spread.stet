@@ -8,8 +8,12 @@ import ./sighting { Angle, Height, Sighting, max_angle }
 import ./stem { Stem }
 import ./survey { AngleError, Survey }
 
-// The most work that goes into cutting the stem at every height. It's about 50 ms in a browser.
-const max_effort = 600_000
+// The most work that goes into cutting the stem at every height. In a browser, a quick search takes
+// up to about 50 ms, and a patient one a few seconds.
+pub table Search | max_effort: Int {
+  quick          | 600_000
+  patient        | 60_000_000
+}
 
 pub data Range { low: Int, high: Int }
 
@@ -99,7 +103,7 @@ spec fn is_reached(survey: Survey, height: Int, volume: Int) -> Bool {
 }
 
 // It's none unless every error makes a tree, since a range of only some would look too sure.
-pub fn spread_of(survey: Survey) -> Spread? {
+pub fn spread_of(survey: Survey, search: Search = :patient) -> Spread? {
   claim never panics
   claim (result is not none) == is_sure_of_a_tree(survey.sighting, survey.error)
 
@@ -132,8 +136,8 @@ pub fn spread_of(survey: Survey) -> Spread? {
       and occurs(survey.trunk, survey.mill, low, high, found.logs.most)
   }
 
-  // Whatever the mill, the range of logs is exact for up to 60 m of tree and 10 m of doubt.
-  claim if result is some(found) {
+  // Whatever the mill, a patient search is exact for up to 60 m of tree and 10 m of doubt.
+  claim if search == :patient and result is some(found) {
     if found.height.high <= 6000 and found.height.high - found.height.low <= 1000 {
       found.logs.is_exact
     }
@@ -151,7 +155,7 @@ pub fn spread_of(survey: Survey) -> Spread? {
   }
 
   effort = bucking.effort(Stem { height: tall.height, trunk: survey.trunk }, survey.mill)
-  may_cut = effort * (tall.height - short.height) <= max_effort
+  may_cut = effort * (tall.height - short.height) <= search.max_effort
   Spread {
     height: Range { low: short.height, high: tall.height },
     volume: Range { low: least.volume(), high: most.volume() },
@@ -172,9 +176,9 @@ proof fn volume_grows(survey: Survey, low: Height, high: Height) {
 
 // The ranges hold the answer that the page gives for any angles within the error. That takes in
 // the angles as they were read, and each of the nine cases.
-pub proof fn holds_every_answer(survey: Survey, other: Sighting) {
+pub proof fn holds_every_answer(survey: Survey, search: Search, other: Sighting) {
   require is_within(survey.sighting, survey.error, other)
-  claim if spread_of(survey) is some(found) {
+  claim if spread_of(survey, search: search) is some(found) {
     survey.sighted(other).appraise() is :measured(answer)
       and found.height.has(answer.plan.height)
       and found.volume.has(answer.plan.volume())

@@ -46,11 +46,11 @@ test "a log may come and go between the nine cases" {
   expect spread_of(survey)?.logs == LogCount { fewest: 4, most: 5, is_exact: true }
 }
 
-// The claims would allow a loose range of logs for every survey, so this keeps it to the hard ones.
-test "the range of logs is exact for an ordinary survey" {
+// The claims would allow a quick search to be loose for every survey.
+test "even a quick search is exact for a plain survey" {
   eight = mill.Mill { ..first_survey.mill, lengths: [250, 300, 370, 400, 410, 470, 530, 600] }
-  expect spread_of(Survey { ..first_survey, mill: eight })?.logs.is_exact == true
-  expect spread_of(Survey { ..first_survey, error: 50 })?.logs.is_exact == true
+  expect spread_of(Survey { ..first_survey, mill: eight }, search: :quick)?.logs.is_exact == true
+  expect spread_of(Survey { ..first_survey, error: 50 }, search: :quick)?.logs.is_exact == true
 }
 
 test "the largest survey isn't cut at every height" {

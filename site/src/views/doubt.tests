@@ -65,7 +65,7 @@ test "the range of logs takes in an error that falls between the nine cases" {
 }
 
 // The shortest tree has room for 18.61 m of logs and trim, and the tallest for 27.70 m.
-test "a range of logs that may be too wide says so" {
+test "a range of logs that may be too wide says so, until the true one is found" {
   tab = open_tab("/")
   add_lengths(tab, ["2.5", "3", "3.7", "6"])
   tab.type("Error in each angle", "5")
@@ -74,6 +74,16 @@ test "a range of logs that may be too wide says so" {
     "2.370 to 2.972 with 5.0° of error",
     "3 to 10 at worst, with 5.0° of error",
   ]
+
+  // A separate search finds three, four or five logs at every height in the range.
+  wait(1s)
+  expect tab.texts(css("dd.doubt"))[2] == "3 to 5 with 5.0° of error"
+
+  // That was true of the last survey, and isn't shown for the next.
+  tab.type("Girth at chest height", "240")
+  expect tab.has_text(css("#log-count + .doubt"), "at worst")
+  wait(1s)
+  expect not tab.has_text(css("#log-count + .doubt"), "at worst")
 }
 
 // A separate search finds five logs at every height in the range, which is 26.59 to 29.00 m.
