@@ -15,6 +15,13 @@ The survey is saved in the browser as it's typed. An edit can be undone until th
 
 It's written in Stet, whose pages are experimental. It has been tried only in Chromium.
 
+## Questions for the owner
+
+- **Should a typed log length count once its field is left?** Today it needs Enter, as its hint says. Without that it stays in the box and isn't cut, though every other field counts as it's typed.
+- **Should the keyboard move the surveyor?** Only a drag shows the angles that she would read of the same tree from another place. Every entry can be typed.
+- **Should Undo outlast a reload?** Today "Start over" or an example, and then a reload, loses what she had entered.
+- **Should the page say when a saved survey can't be read?** Today it shows the first example without a word. Only a hand edit or another version of the page could cause that.
+
 ## The rules, and what's proved
 
 These are proved for every survey that the page accepts, of the functions that the page calls: `Survey.appraise`, `misreading.cases` and `spread_of`. None of those can panic.
