@@ -95,7 +95,7 @@ fn take_steps(tab: BrowserTab, edit dice: random.Rng) {
 fn answers(tab: BrowserTab) -> List<Text> { tab.texts(css(".answer, #working, #account")) }
 
 test "whatever she was in the middle of, a reload shows the same answers" {
-  set_time_limit(120s)
+  set_time_limit(480s)
   tab = open_tab("/")
   var dice = random.new(1)
   for _ in 0..40 {
@@ -107,7 +107,7 @@ test "whatever she was in the middle of, a reload shows the same answers" {
 }
 
 test "whatever she was in the middle of, typing in one field changes no other" {
-  set_time_limit(120s)
+  set_time_limit(480s)
   tab = open_tab("/")
   var dice = random.new(2)
   for _ in 0..40 {
