@@ -50,3 +50,61 @@ test "the minimum, the trim and the stump each change the yield" {
   tab.type("Stump height", "100")
   expect yield(tab) == ["2.176 m³", "3"]
 }
+
+const first_lengths: List<Text> = ["4.10 m", "4.70 m", "5.30 m"]
+
+fn logs(tab: BrowserTab) -> List<Text> { tab.texts(css("td:nth-child(2)")) }
+
+fn tab_away_from(tab: BrowserTab, typed: Str) {
+  tab.type("Log lengths", typed)
+  tab.press("tab")
+  expect tab.value("Log lengths") == "" and tab.is_focused("Minimum narrow end")
+}
+
+test "Tab adds the typed length, as one step to undo" {
+  tab = open_tab("/")
+  tab_away_from(tab, "6")
+  expect listed(tab) == ["4.10 m", "4.70 m", "5.30 m", "6.00 m"]
+  expect logs(tab) == ["6.00 m", "6.00 m", "5.30 m", "5.30 m"] and yield(tab) == ["2.709 m³", "4"]
+  tab.click("Undo")
+  expect listed(tab) == first_lengths and yield(tab) == ["2.695 m³", "5"]
+  expect tab.is_disabled("Undo")
+  tab.click("Redo")
+  tab.reload()
+  expect yield(tab) == ["2.709 m³", "4"]
+}
+
+test "a click or a tap on another field adds the typed length" {
+  tab = open_tab("/")
+  tab.type("Log lengths", "4,5")
+  if each(true, false) { tab.click("Trim on each log") } else { tab.tap("Trim on each log") }
+  expect listed(tab) == ["4.10 m", "4.50 m", "4.70 m", "5.30 m"]
+  expect logs(tab) == ["5.30 m", "4.50 m", "4.50 m", "4.10 m", "4.10 m"]
+  expect yield(tab) == ["2.698 m³", "5"] and tab.is_focused("Trim on each log")
+}
+
+test "a length that's refused, already listed or called off is cleared" {
+  tab = open_tab("/")
+  tab_away_from(tab, "4.7")
+  expect tab.count(css(".toast")) == 0
+  tab_away_from(tab, "0.5")
+  expect tab.is_visible("Log lengths weren't changed. Enter 1 to 20, in steps of 0.01.")
+  expect tab.count(css(".toast")) == 1
+
+  tab.type("Log lengths", "6")
+  tab.press("escape")
+  expect tab.value("Log lengths") == "" and tab.is_focused("Log lengths")
+  tab.press("tab")
+  expect listed(tab) == first_lengths and yield(tab) == ["2.695 m³", "5"]
+  expect tab.is_disabled("Undo")
+}
+
+test "a ninth length is cleared with a message, and one of the eight without" {
+  tab = open_tab("/")
+  for length in ["2.5", "3", "3.7", "4", "6"] { add_length(tab, length) }
+  tab_away_from(tab, "4.7")
+  expect tab.count(css(".toast")) == 0
+  tab_away_from(tab, "5")
+  expect tab.is_visible("Log lengths weren't changed. Remove a length first. There can be 8.")
+  expect listed(tab).size == 8 and yield(tab)[0] == "2.709 m³"
+}
