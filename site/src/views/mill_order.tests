@@ -1,4 +1,6 @@
+import random
 import test_tabs { BrowserTab, css, open_tab, role }
+import ../rules/figures { cubic_meters }
 
 with test_tabs
 
@@ -107,4 +109,73 @@ test "a ninth length is cleared with a message, and one of the eight without" {
   tab_away_from(tab, "5")
   expect tab.is_visible("Log lengths weren't changed. Remove a length first. There can be 8.")
   expect listed(tab).size == 8 and yield(tab)[0] == "2.709 m³"
+}
+
+// What she may type, and the centimeters that it stands for. "12" passes through "1".
+const typings: List<(Text, Int?)> = [
+  ("12", 1200), ("6", 600), ("4,5", 450), (" 2.15 ", 215), ("4.7", 470), ("4.10", 410),
+  ("20", 2000), ("3", 300), ("7.5", 750), ("0.5", none), ("25", none), ("4.555", none),
+  ("6x", none), (" ", none),
+]
+
+fn add_to(edit lengths: List<Int>, typed: Int?) {
+  if typed is some(length) and not lengths.has(length) and lengths.size < 8 {
+    lengths.push(length)
+    lengths.sort()
+  }
+}
+
+fn leave_somehow(tab: BrowserTab, edit dice: random.Rng) {
+  match dice.below(5) {
+    0 => tab.press("tab")
+    1 => tab.press("shift+tab")
+    2 => tab.click("Stump height")
+    3 => tab.tap("Trim on each log")
+    else => tab.click(css("#cut"))
+  }
+}
+
+fn expect_cut_for(tab: BrowserTab, lengths: [Int]) {
+  var survey = examples.first_survey
+  survey.mill.lengths = Lengths.of(lengths.filter_map(length => Length.of(length)))
+    else panic("there are too many lengths")
+  plan = survey.appraise().appraisal()?.plan else panic("that's no tree")
+  expect (listed(tab), tab.value("Log lengths")) == (lengths.map(meters), "")
+  expect yield(tab)[0] == cubic_meters(plan.volume())
+}
+
+test "however she leaves the field, it shows just the lengths that are cut and saved" {
+  set_time_limit(240s)
+  tab = open_tab("/")
+  var dice = random.new(3), lengths: List<Int> = [410, 470, 530]
+  for round in 0..48 {
+    (text, length) = typings[dice.below(typings.size)]
+    tab.type("Log lengths", text)
+    expect listed(tab) == lengths.map(meters)
+
+    // She may do one more thing before she leaves. Only Escape takes back what she typed.
+    var typed = length
+    match dice.below(7) {
+      0 => tab.press("enter")
+      1 => {
+        tab.press("escape")
+        typed = none
+      }
+      2 => if tab.count(role(:option)) == 1 { tab.click(role(:option)) }
+      3 => if lengths.size > 0 {
+        at = dice.below(lengths.size)
+        tab.click("Remove: {meters(lengths[at])}")
+        lengths.remove(at)
+      }
+      else => {}
+    }
+
+    leave_somehow(tab, edit dice)
+    add_to(edit lengths, typed)
+    expect_cut_for(tab, lengths)
+    if round % 4 == 3 {
+      tab.reload()
+      expect_cut_for(tab, lengths)
+    }
+  }
 }
