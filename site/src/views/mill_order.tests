@@ -20,7 +20,7 @@ test "lengths can be typed, picked and removed, and the yield follows" {
   add_length(tab, "2,15")
   tab.press("down")
   tab.click(role(:option, "6.00 m"))
-  expect tab.is_visible("Pick one, or type it in meters and press Enter")
+  expect tab.is_visible("Pick one, or type meters and press Enter or move on")
   tab.press("escape")
   tab.click("Remove: 4.70 m")
   expect listed(tab) == ["2.15 m", "4.10 m", "5.30 m", "6.00 m"]
@@ -109,6 +109,26 @@ test "a ninth length is cleared with a message, and one of the eight without" {
   tab_away_from(tab, "5")
   expect tab.is_visible("Log lengths weren't changed. Remove a length first. There can be 8.")
   expect listed(tab).size == 8 and yield(tab)[0] == "2.709 m³"
+}
+
+test "with eight lengths, she can remove one without losing what she has typed" {
+  tab = open_tab("/")
+  for length in ["2.5", "3", "3.7", "4", "6"] { add_length(tab, length) }
+  tab.type("Log lengths", "2")
+  tab.click("Remove: 3.00 m")
+  tab.press("tab")
+  expect listed(tab)[..3] == ["2.00 m", "2.50 m", "3.70 m"] and tab.count(css(".toast")) == 0
+}
+
+test "half a length isn't added while she looks at another window" {
+  tab = open_tab("/")
+  tab.type("Log lengths", "1")
+
+  // A window that loses the focus sends this, and the field stays its active element.
+  tab.fire_event(css(".field.wide"), "focusout")
+  tab.press("2")
+  tab.press("tab")
+  expect listed(tab) == ["4.10 m", "4.70 m", "5.30 m", "12.00 m"]
 }
 
 // What she may type, and the centimeters that it stands for. "12" passes through "1".
