@@ -1,5 +1,6 @@
+import json
 import random
-import test_tabs { BrowserTab, css, open_tab }
+import test_tabs { BrowserTab, css, open_blank_tab, open_tab, wait }
 import ./helpers { sight }
 
 with test_tabs
@@ -118,4 +119,42 @@ test "whatever she was in the middle of, typing in one field changes no other" {
     type_somewhere(tab, entry, edit dice)
     expect others.map(other => tab.value(other.label)) == shown
   }
+}
+
+const notice = "Your saved survey couldn't be read, so this is an example."
+
+fn open_on(text: Str) -> BrowserTab {
+  tab = open_blank_tab()
+  tab.store(:local, "survey", text)
+  tab.visit("/")
+  tab
+}
+
+fn has_notice(tab: BrowserTab) -> Bool { tab.has_text(css("main"), notice) }
+
+fn main_figures(tab: BrowserTab) -> List<Text> { tab.texts(css("#height, #volume, #log-count")) }
+
+test "a saved survey that can't be read gets a notice, until her first edit" {
+  too_stout = json.encode(examples.first_survey).replace("1600", "99999")
+  text = each("garbage", "", "null", too_stout)
+  tab = open_on(text)
+  expect has_notice(tab) and main_figures(tab)[0] == "27.52 m"
+  wait(1h)
+  expect has_notice(tab)
+  tab.reload()
+  expect has_notice(tab) and tab.stored(:local, "survey") == text
+
+  tab.type("Distance", "20")
+  expect not has_notice(tab) and main_figures(tab) == ["22.93 m", "2.434 m³", "4"]
+  tab.reload()
+  expect not has_notice(tab) and main_figures(tab) == ["22.93 m", "2.434 m³", "4"]
+}
+
+test "a first visit has no notice, and nor does an example that she saved herself" {
+  tab = open_tab("/")
+  expect not has_notice(tab)
+  tab.click("Too close")
+  tab.click("Start over")
+  tab.reload()
+  expect not has_notice(tab)
 }
