@@ -158,3 +158,38 @@ test "a first visit has no notice, and nor does an example that she saved hersel
   tab.reload()
   expect not has_notice(tab)
 }
+
+// None of these leaves her with a survey of her own, though most pass through one.
+fn come_to_nothing(tab: BrowserTab, edit dice: random.Rng) {
+  entry = Entry.all[dice.below(Entry.all.size)]
+  match dice.below(5) {
+    0 => {
+      type_somewhere(tab, entry, edit dice)
+      tab.press("escape")
+    }
+    1 => tab.type(entry.label, "25x")
+    2 => tab.type(entry.label, entry.quantity.write(entry.get(examples.first_survey)))
+    3 => tab.click("Base below eye")
+    else => tab.reload()
+  }
+}
+
+test "whatever the damage, no example stands in unannounced until she has made an edit" {
+  set_time_limit(240s)
+  hers = json.encode(examples.first_survey.sighted(examples.Example.close.sighting))
+  var dice = random.new(4)
+  for _ in 0..12 {
+    at = dice.below(hers.size)
+    text = hers.first_bytes(at) + if dice.below(2) == 0 { "" } else { "#{hers[at + 1..]}" }
+    (tab, other) = (open_on(text), open_tab("/"))
+    for _ in 0..4 {
+      come_to_nothing(tab, edit dice)
+      expect has_notice(tab) and has_notice(other) and tab.stored(:local, "survey") == text
+    }
+
+    tab.click("Stout")
+    expect not has_notice(tab) and not has_notice(other)
+    tab.close()
+    other.close()
+  }
+}
