@@ -8,6 +8,8 @@ A forestry calculator that runs in the browser. It turns two sighting angles, a 
 
 The survey is saved in the browser as it's typed. An edit can be undone until the page is reloaded, or another tab changes the survey.
 
+If the saved survey can't be read, the page shows the first example under a notice that says so. The notice and the saved text both stay until her first edit. One that's refused, called off or changes nothing doesn't count.
+
     stet run --watch    # serves it at http://127.0.0.1:8080 (needs Node 22.15 or later)
     stet prove          # proves the claims
     stet test           # runs the tests, some of them in Chromium
@@ -19,7 +21,6 @@ It's written in Stet, whose pages are experimental. It has been tried only in Ch
 
 - **Should the keyboard move the surveyor?** Only a drag shows the angles that she would read of the same tree from another place. Every entry can be typed.
 - **Should Undo outlast a reload?** Today "Start over" or an example, and then a reload, loses what she had entered.
-- **Should the page say when a saved survey can't be read?** Today it shows the first example without a word. Only a hand edit or another version of the page could cause that.
 
 ## The rules, and what's proved
 

@@ -12,17 +12,32 @@ import ./rules/misreading
 import ./rules/spread { Spread, spread_of }
 import ./rules/survey { Survey }
 
-live saved = storage.slot("survey", examples.first_survey, on.outside_change: forget_edits())
+const saved_as = "survey"
+
+live saved = storage.slot(saved_as, examples.first_survey, on.outside_change: forget_edits())
 
 var history = undo.History<Survey>.new()
 
 // The survey as it was when the edit that's under way began.
 var before_edit: Survey? = none
 
+// The saved text at that time, if it couldn't be read.
+var unread_before_edit: Text? = none
+
 // The field that's being typed in, and its text, which may not be a number yet.
 var typing: (Entry, Text)? = none
 
-pub live survey = @saved.value
+var opened_on_unread = @saved.is_unreadable
+
+// Whether the first example stands in for a saved survey that can't be read. The slot keeps its
+// last good value, which is right for a tab that was showing her tree when the text was damaged. In
+// a tab that opened on that text, it may be left from an edit that another tab called off.
+pub live is_stand_in = @saved.is_unreadable
+  and (@saved.value == examples.first_survey or (@opened_on_unread and not @saved.has_failed))
+
+pub live is_replacing_stand_in = @unread_before_edit is not none
+
+pub live survey = if @is_stand_in { examples.first_survey } else { @saved.value }
 pub live outcome = @survey.appraise()
 pub live appraisal = @outcome.appraisal()
 pub live cases = misreading.cases(@survey)
@@ -74,8 +89,19 @@ pub fn adjust(take next: Survey) {
 }
 
 fn save(take next: Survey) {
-  if @before_edit is none { @before_edit = @survey }
-  if next != @survey { @saved.set(next) }
+  if @before_edit is none {
+    @before_edit = @survey
+    @unread_before_edit = if @is_stand_in { Storage.get(:local, saved_as) } else { none }
+  }
+
+  if next == @survey { return }
+  @saved.set(next)
+
+  // An edit that comes to nothing mustn't leave the example saved as if it were hers.
+  if next == @before_edit and @unread_before_edit is some(text) {
+    _ = Storage.set(:local, saved_as, text)
+    @saved.read_again()
+  }
 }
 
 pub fn cancel_edit() {
@@ -89,7 +115,9 @@ pub fn finish_edit() {
   end_edit()
 }
 
-fn end_edit() { (@before_edit, @typing) = (none, none) }
+fn end_edit() {
+  (@before_edit, @unread_before_edit, @typing) = (none, none, none)
+}
 
 pub fn change(take next: Survey) {
   finish_edit()
@@ -99,13 +127,13 @@ pub fn change(take next: Survey) {
 
 pub fn step_back() {
   finish_edit()
-  var shown = copy @saved.value
+  var shown = copy @survey
   if @history.undo(edit shown) { @saved.set(shown) }
 }
 
 pub fn step_forward() {
   finish_edit()
-  var shown = copy @saved.value
+  var shown = copy @survey
   if @history.redo(edit shown) { @saved.set(shown) }
 }
 

@@ -1,7 +1,7 @@
 import json
 import random
-import test_tabs { BrowserTab, css, open_blank_tab, open_tab, wait }
-import ./helpers { sight }
+import test_tabs { BrowserTab, css, open_blank_tab, open_tab, role, wait }
+import ./helpers { corners_of, sight }
 
 with test_tabs
 
@@ -159,6 +159,47 @@ test "a first visit has no notice, and nor does an example that she saved hersel
   expect not has_notice(tab)
 }
 
+test "a refused number that passed through a good one is still explained, beside the notice" {
+  tab = open_on("garbage")
+  tab.set_storage_full(each(false, true))
+  tab.type("Distance", "250")
+  expect has_notice(tab) and tab.value("Distance") == "250"
+  tab.press("tab")
+  expect has_notice(tab) and tab.is_disabled("Undo")
+  expect tab.is_visible("Distance wasn't changed. Enter 1 to 200, in steps of 0.01.")
+}
+
+test "an edit takes the example's place even if it can't be saved, and a reload says so again" {
+  tab = open_on("garbage")
+  tab.set_storage_full(true)
+  tab.type("Distance", "20")
+  expect not has_notice(tab) and main_figures(tab)[0] == "22.93 m"
+  tab.reload()
+  expect has_notice(tab) and main_figures(tab)[0] == "27.52 m"
+}
+
+test "her own tree isn't called an example if the text is damaged while it's shown" {
+  tab = open_tab("/")
+  tab.click("Too close")
+  tab.store(:local, "survey", "garbage")
+  expect not has_notice(tab) and main_figures(tab)[0] == "27.51 m"
+  tab.reload()
+  expect has_notice(tab)
+}
+
+test "the notice is above the answer, and doesn't move the drawing during a drag" {
+  tab = open_on("garbage")
+  expect tab.bounding_box(role(:alert)).y < tab.bounding_box(css(".answer")).y
+  scene = tab.bounding_box(css("#scene"))
+  top = corners_of(tab, "#scene .top .triangle")[2]
+  tab.point_at(css("#scene"), top.x, top.y)
+  tab.pointer_down()
+  tab.point_at(css("#scene"), top.x, top.y + 50.0)
+  expect tab.value("Angle to the top") != "41.9" and tab.bounding_box(css("#scene")) == scene
+  tab.pointer_up()
+  expect not has_notice(tab)
+}
+
 // None of these leaves her with a survey of her own, though most pass through one.
 fn come_to_nothing(tab: BrowserTab, edit dice: random.Rng) {
   entry = Entry.all[dice.below(Entry.all.size)]
@@ -185,6 +226,7 @@ test "whatever the damage, no example stands in unannounced until she has made a
     for _ in 0..4 {
       come_to_nothing(tab, edit dice)
       expect has_notice(tab) and has_notice(other) and tab.stored(:local, "survey") == text
+      expect [tab, other].all(either => main_figures(either) == ["27.52 m", "2.695 m³", "5"])
     }
 
     tab.click("Stout")

@@ -8,6 +8,8 @@ const settling_ms = 260.0
 
 var drag: Drag? = none
 
+pub live is_dragging = @drag is not none
+
 // After a drag, the view glides from this camera to its usual one, and has this share still to go.
 var settling: (Camera, F64)? = none
 
