@@ -1,4 +1,4 @@
-import test_tabs { BrowserTab, css, open_tab, wait }
+import test_tabs { BrowserTab, css, open_blank_tab, open_tab, wait }
 import ../helpers { corners_of, sight }
 
 with test_tabs
@@ -142,4 +142,36 @@ test "however crowded the scene is, a press in the middle of a ring takes hold o
       tab.pointer_up()
     }
   }
+}
+
+fn open_phone() -> BrowserTab {
+  tab = open_blank_tab()
+  tab.add_touch_screen()
+  tab.resize(390, 800)
+  tab.visit("/")
+  tab
+}
+
+// Gives how many pixels the page has scrolled.
+fn swipe(tab: BrowserTab, from: Point, down: F64) -> F64 {
+  before = tab.bounding_box(css("#scene")).y
+  tab.finger_down(css("#scene"), from.x, from.y)
+  tab.finger_move(css("#scene"), from.x, from.y + down)
+  tab.finger_up()
+  before - tab.bounding_box(css("#scene")).y
+}
+
+test "on a phone, a swipe from the sky scrolls the page" {
+  tab = open_phone()
+  expect swipe(tab, Point { x: 200.0, y: 150.0 }, -300.0) > 50.0
+  expect tab.texts(css("#height")) == ["27.52 m"] and tab.is_disabled("Undo")
+}
+
+test "on a phone, a swipe from the top's ring lowers the top, and the page stays where it is" {
+  tab = open_phone()
+
+  // The page has to be able to scroll that way.
+  tab.scroll_by(css("h1"), 0.0, 100.0)
+  expect swipe(tab, corners_of(tab, "#scene .top .triangle")[2], 166.0) == 0.0
+  expect readings(tab) == ["24", "-14", "24.2"]
 }
