@@ -175,3 +175,40 @@ test "on a phone, a swipe from the top's ring lowers the top, and the page stays
   expect swipe(tab, corners_of(tab, "#scene .top .triangle")[2], 166.0) == 0.0
   expect readings(tab) == ["24", "-14", "24.2"]
 }
+
+// The middles of the elements that match, in the scene's units.
+fn middles(tab: BrowserTab, selector: Str) -> List<Point> {
+  scene = tab.bounding_box(css("#scene"))
+  tab.bounding_boxes(css(selector)).map(box => Point {
+    x: (box.x + box.width / 2.0 - scene.x) * scene_width / scene.width,
+    y: (box.y + box.height / 2.0 - scene.y) * scene_width / scene.width,
+  })
+}
+
+// The short tree makes the surveyor far larger than her ring.
+test "a swipe drags if it starts on the surveyor or a ring, and scrolls from anywhere else" {
+  set_time_limit(240s)
+  tab = open_phone()
+  (distance, base, top) = each(("24", "-14", "41.9"), ("30", "-40", "-5"), ("3", "-28", "15"))
+  sight(tab, distance, base, top)
+  tab.scroll_by(css("#scene"), 0.0, -2000.0)
+
+  grips = middles(tab, ".handle .ring, .surveyor .helmet, .surveyor .jacket, .surveyor .legs")
+  grid =
+    List.filled_by(12, i => Point { x: 30.0 + F64(i % 4) * 260.0, y: 20.0 + F64(i / 4) * 240.0 })
+  others = (grid + middles(tab, "#scene text, #scene .piece.log")).filter(
+    point => grips.all(grip => (grip.x - point.x).hypot(grip.y - point.y) > 70.0)
+  )
+  expect others.size >= 12
+
+  for point in others {
+    expect swipe(tab, point, -150.0) > 20.0 and readings(tab) == [distance, base, top]
+    tab.scroll_by(css("#scene"), 0.0, -2000.0)
+  }
+
+  for point in grips {
+    expect swipe(tab, point, -60.0) == 0.0 and readings(tab) != [distance, base, top]
+    tab.click("Undo")
+    wait(1s)
+  }
+}
