@@ -2,7 +2,7 @@
 
 A forestry calculator that runs in the browser. It turns two sighting angles, a distance and a girth into a tree's height and the whole logs in it, and shows what a degree of error would change.
 
-1. **Sight the tree.** Enter the distance, the angles to the top and the base (minus is below eye level), the girth at 1.3 m and the taper. Or drag the surveyor, the top or the base in the drawing.
+1. **Sight the tree.** Enter the distance, the angles to the top and the base (minus is below eye level), the girth at 1.3 m and the taper. Or drag the surveyor, the top or the base in the drawing. A swipe from anywhere else in it scrolls the page.
 2. **Cut it for the mill.** Give the mill's lengths, its minimum narrow end, the trim and the stump. The page finds the cut that yields the most wood.
 3. **Doubt the angles.** The stem is cut again with each angle higher and lower, and a chart shows where to stand so that an error matters least.
 

@@ -10,5 +10,5 @@
 .handle:hover .ring, .handle.held .ring { stroke-width: 4 }
 
 @media print {
-  .handle { display: none }
+  .ring { display: none }
 }

@@ -2,6 +2,7 @@
 import ../drawing/camera { Camera, Corners, scene_width }
 import ../drawing/dragging { Drag, Grip }
 import ../drawing/shapes { Point }
+import ../drawing/surveyor { Stance }
 import ../field_book
 
 const settling_ms = 260.0
@@ -74,20 +75,23 @@ action settle() {
   @settling = none
 }
 
-pub view Handles(corners: Corners, stature: F64) {
-  live waist = corners.eye.moved(-stature * 0.06, stature * 0.45)
+// `children` is the surveyor. Beside a short tree she's far larger than her ring, and all of her is
+// a handle.
+pub view Handles(corners: Corners, stance: Stance, children: view()) {
+  live waist = stance.waist()
 
-  <Handle grip={:eye} at={@waist} radius={max(24.0, min(stature * 0.6, 40.0))} beneath={[]}/>
+  <Handle grip={:eye} at={@waist} radius={stance.ring_radius()} beneath={[]}>children()</Handle>
   <Handle grip={:base} at={corners.base} radius={9.0} beneath={[@waist]}/>
   <Handle grip={:top} at={corners.top} radius={9.0} beneath={[@waist, corners.base]}/>
 }
 
 // A handle reaches at most halfway to those that are drawn beneath it, or it would take their
 // presses.
-view Handle(grip: Grip, at: Point, radius: F64, beneath: [Point]) {
+view Handle(grip: Grip, at: Point, radius: F64, beneath: [Point], children: view()) {
   live gap = beneath.map(other => (other.x - at.x).hypot(other.y - at.y)).min() else scene_width
 
   <g class="handle {grip.name}" class.held={@drag?.grip == grip} on.pointerdown={@pressed = grip}>
+    children()
     <circle class="reach" cx={at.x} cy={at.y} r={min(radius + 22.0, @gap / 2.0)}/>
     <circle class="ring" cx={at.x} cy={at.y} r={radius}/>
   </g>

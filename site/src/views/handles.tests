@@ -176,6 +176,18 @@ test "on a phone, a swipe from the top's ring lowers the top, and the page stays
   expect readings(tab) == ["24", "-14", "24.2"]
 }
 
+test "a second finger on the sky doesn't scroll the page from under a drag" {
+  tab = open_phone()
+  top = corners_of(tab, "#scene .top .triangle")[2]
+  tab.finger_down(css("#scene"), top.x, top.y)
+  tab.finger_down(css("#scene"), 200.0, 200.0, finger: 2)
+  tab.finger_move(css("#scene"), 200.0, 20.0, finger: 2)
+  tab.finger_up(finger: 2)
+  tab.finger_move(css("#scene"), top.x, top.y + 166.0)
+  tab.finger_up()
+  expect readings(tab) == ["24", "-14", "24.2"]
+}
+
 // The middles of the elements that match, in the scene's units.
 fn middles(tab: BrowserTab, selector: Str) -> List<Point> {
   scene = tab.bounding_box(css("#scene"))

@@ -64,6 +64,8 @@ pub view StandingTree(appraisal: Appraisal, base: Point, scale: F64) {
 // She's drawn with her eye at 0,0 and her feet 100 units below it.
 pub view Surveyor(eye: Point, stature: F64, angle: Int) {
   <g class="surveyor" transform="translate({eye.x} {eye.y}) scale({stature / 100.0})">
+    // A finger that lands between her legs is still on her.
+    <polygon fill="transparent" points="-9,52 -16,100 2,100 -4,52"/>
     <path class="legs" d="M-9,52 L-16,97 M-4,52 L2,97"/>
     <path class="hair" d="M-14,-3 Q-25,0 -22,16"/>
     <path class="jacket" d="M-7,20 V48"/>

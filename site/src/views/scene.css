@@ -1,6 +1,6 @@
 figure { position: relative; margin: 0 }
 .tip { position: absolute; top: 0.6rem; left: 0.85rem; font-size: 0.8rem; opacity: 0.8; pointer-events: none }
-svg { display: block; width: 100%; border-radius: 10px; user-select: none; touch-action: none }
+svg { display: block; width: 100%; border-radius: 10px; user-select: none }
 figcaption { min-height: 1.5rem; margin-top: 0.5rem; text-align: center }
 figcaption b { font-weight: 600; white-space: nowrap }
 

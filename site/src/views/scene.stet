@@ -1,10 +1,10 @@
 // The drawing of the surveyor, the tree and the two sighting triangles.
 import ../drawing/camera { Corners, scene_height, scene_width }
 import ../drawing/shapes { Point, arc, outline }
+import ../drawing/surveyor { Stance }
 import ../field_book
 import ../rules/figures { degrees, meters, signed }
 import ../rules/sighting { Sighting }
-import ../rules/standing { eye_height }
 import ./handles { Handles }
 import ./landscape { Backdrop, Ground, StandingTree, Surveyor }
 
@@ -14,7 +14,7 @@ const ruler_offset = 76.0
 pub view Scene() {
   live read = field_book.survey.sighting
   live corners = handles.lens.corners(@read)
-  live stature = max(eye_height * handles.lens.scale, 34.0)
+  live stance = Stance(handles.lens)
 
   <figure>
     <svg
@@ -26,9 +26,11 @@ pub view Scene() {
       on.pointermove={handles.follow(event)}
       on.pointerup={handles.finish(event)}
       on.pointercancel={handles.abandon()}
+      // Any other swipe scrolls the page. `touch-action` can't be set for just a part of an SVG.
+      on.touchmove={if handles.is_dragging { event.prevent_default() }}
     >
       <Backdrop/>
-      <Ground feet={@corners.eye.moved(0.0, @stature)} base={@corners.base}/>
+      <Ground feet={@stance.feet()} base={@corners.base}/>
       <Triangle class="top" corners={@corners} to={@corners.top} angle={@read.top} radius={62.0}/>
       <Triangle
         class="base"
@@ -41,9 +43,10 @@ pub view Scene() {
         <StandingTree appraisal={appraisal} base={@corners.base} scale={handles.lens.scale}/>
         <Ruler read={@read} corners={@corners}/>
       }
-      <Surveyor eye={@corners.eye} stature={@stature} angle={@read.top}/>
       <Labels read={@read} corners={@corners}/>
-      <Handles corners={@corners} stature={@stature}/>
+      <Handles corners={@corners} stance={@stance}>
+        <Surveyor eye={@stance.eye} stature={@stance.stature} angle={@read.top}/>
+      </Handles>
     </svg>
     <p class="tip">"Drag the surveyor, or either ring"</p>
     <figcaption>
