@@ -1,4 +1,4 @@
-import test_tabs { BrowserTab, css, open_tab }
+import test_tabs { BoundingBox, BrowserTab, css, open_tab }
 import ../helpers { corners_of, sight }
 
 with test_tabs
@@ -56,4 +56,47 @@ test "angles that make no tree are still drawn, without one" {
   sight(tab, "20", "30", "10")
   expect drawn_angle(tab, "#scene .base .triangle").is_near(30.0, 0.05)
   expect tab.count(css("#scene .piece, #working")) == 0
+}
+
+fn is_inside(box: BoundingBox, frame: BoundingBox) -> Bool {
+  frame.x <= box.x
+    and box.x + box.width <= frame.x + frame.width
+    and frame.y <= box.y
+    and box.y + box.height <= frame.y + frame.height
+}
+
+// What's wrong with the words in the drawing, as the browser has laid them out.
+fn illegible(tab: BrowserTab) -> List<Text> {
+  selector = css("#scene text, .tip")
+  (words, boxes) = (tab.texts(selector), tab.bounding_boxes(selector))
+  handles = tab.bounding_boxes(css("#scene .ring, #scene .surveyor"))
+  scene = tab.bounding_box(css("#scene"))
+  expect words.size == 4 + 3 * tab.count(css("#height")) and handles.size == 4
+
+  var faults = List<Text>()
+  for i, box in boxes {
+    if handles.any(handle => handle.overlaps(box)) { faults.push("{words[i]} covers a handle") }
+    is_figure = i < boxes.size - 1
+    if is_figure and not is_inside(box, scene) { faults.push("{words[i]} is cut off") }
+    for j in 0..i {
+      if boxes[j].overlaps(box) { faults.push("{words[i]} covers {words[j]}") }
+    }
+  }
+
+  faults
+}
+
+test "no words cover each other, a ring or the surveyor, in the examples or a crowded scene" {
+  set_time_limit(120s)
+  tab = open_tab("/")
+  tab.resize(each(390, 1280), 800)
+  for example in ["Base below eye", "Base above eye", "Too close"] {
+    tab.click(example)
+    expect (example, illegible(tab)) == (example, [])
+  }
+
+  sight(tab, "30", "-40", "-5")
+  expect tab.texts(css("#height")) == ["22.55 m"] and illegible(tab) == []
+  sight(tab, "2", "-14", "85")
+  expect tab.texts(css("#height")) == ["23.36 m"] and illegible(tab) == []
 }
