@@ -1,4 +1,5 @@
-import test_tabs { BoundingBox, BrowserTab, css, open_tab }
+import random
+import test_tabs { BoundingBox, BrowserTab, css, open_tab, wait }
 import ../helpers { corners_of, sight }
 
 with test_tabs
@@ -99,4 +100,44 @@ test "no words cover each other, a ring or the surveyor, in the examples or a cr
   expect tab.texts(css("#height")) == ["22.55 m"] and illegible(tab) == []
   sight(tab, "2", "-14", "85")
   expect tab.texts(css("#height")) == ["23.36 m"] and illegible(tab) == []
+}
+
+// Most are a few meters off or within a few degrees, since that's where the drawing is crowded.
+fn draw_sighting(tab: BrowserTab, edit dice: random.Rng) {
+  distance = 1 + dice.below([3, 30, 200][dice.below(3)])
+  base = dice.below(179) - 89
+  top = min(base - 2 + dice.below([8, 60, 180][dice.below(3)]), 89)
+  sight(tab, "{distance}", "{base}", "{max(top, -89)}")
+}
+
+test "for any sighting, every figure can be read, on a phone or a wide screen" {
+  set_time_limit(240s)
+  tab = open_tab("/")
+  var dice = random.new(6)
+  for _ in 0..30 {
+    draw_sighting(tab, edit dice)
+    for width in [320, 390, 1280] {
+      tab.resize(width, 800)
+      expect illegible(tab) == []
+    }
+  }
+}
+
+test "every figure can be read during a drag, even one that runs off the edge" {
+  set_time_limit(120s)
+  tab = open_tab("/")
+  tab.resize(each(390, 1280), 1000)
+  [eye, _, top] = corners_of(tab, "#scene .top .triangle")[..] else panic("that's no triangle")
+  for grip in [eye, top] {
+    tab.point_at(css("#scene"), grip.x, grip.y)
+    tab.pointer_down()
+    for (x, y) in [(-20.0, -60.0), (500.0, -60.0), (520.0, 440.0), (-20.0, 560.0)] {
+      tab.point_at(css("#scene"), x, y)
+      expect illegible(tab) == []
+    }
+
+    tab.press("escape")
+    tab.pointer_up()
+    wait(1s)
+  }
 }
