@@ -50,6 +50,7 @@ A number's limits are checked at run time, when it's typed and when a saved surv
 - **The error** is 1° unless it's changed. The nine cases show each angle higher, as read or lower by that much. The ranges also cover every smaller error, so they can be wider than the nine cases. If any such error makes no tree, no range is given.
 - **The chart of where to stand** takes her eye to be 1.6 m above the ground, and the slope to run evenly from her feet to the base. It goes by the nine cases alone, which can put it about 1% low at 5° of error.
 - **The range of logs** takes a fresh cut for each centimeter of height, since the count can change and change back. Where that would take over about 50 ms, as it may with five lengths or more, the page first gives a wider range that's sure to hold, and says "at worst". Once the edits pause, a full search in the background replaces it, usually within a second. "At worst" stays if even that would take more than several seconds.
+- **A figure in the drawing of the tree** goes beside its line, or else at the nearest place that's clear of the other figures, the rings, the surveyor, the trunk and the edges. The words about dragging are under the drawing.
 - **A typed log length** is added by Enter or by leaving the field, as one step of Undo, and never before. Leaving always empties the text, with a message if the length is refused or would be a ninth. Escape empties it and adds nothing. Removing a length by its ×, or looking at another window, isn't leaving the field.
 - **A tree** has to be over 1.3 m and at most 150 m tall, and a mill has up to eight lengths. Each field says what it takes if an entry is refused.
 - **The three usual tapers** are only starting points, and aren't figures for any species.

@@ -6,6 +6,9 @@ import ./shapes { Point }
 
 pub type Grip = eye | top | base
 
+// Of the rings at the top and the base.
+pub const ring_radius = 9.0
+
 // A drag is always worked out from where it began, so that roundings don't pile up.
 pub data Drag { grip: Grip, pointer: Int, from: Point, sighting: Sighting, camera: Camera }
 

@@ -1,6 +1,7 @@
 // Where the surveyor is in the scene, and how much room she takes.
 import ../rules/standing { eye_height }
 import ./camera { Camera }
+import ./room { Bounds }
 import ./shapes { Point }
 
 // `stature` is from her eye down to her feet.
@@ -17,3 +18,9 @@ pub fn Stance.feet(self) -> Point { @eye.moved(0.0, @stature) }
 pub fn Stance.waist(self) -> Point { @eye.moved(-@stature * 0.06, @stature * 0.45) }
 
 pub fn Stance.ring_radius(self) -> F64 { (@stature * 0.6).clamp(24.0, 40.0) }
+
+// From her hair to her clinometer, and from her helmet to her boots.
+pub fn Stance.body(self) -> Bounds {
+  middle = @eye.moved(-@stature * 0.06, @stature * 0.44)
+  Bounds { middle, width: @stature * 0.48, height: @stature * 1.24 }
+}

@@ -1,6 +1,6 @@
 // Dragging the surveyor, the top and the base.
 import ../drawing/camera { Camera, Corners, scene_width }
-import ../drawing/dragging { Drag, Grip }
+import ../drawing/dragging { Drag, Grip, ring_radius }
 import ../drawing/shapes { Point }
 import ../drawing/surveyor { Stance }
 import ../field_book
@@ -81,8 +81,8 @@ pub view Handles(corners: Corners, stance: Stance, children: view()) {
   live waist = stance.waist()
 
   <Handle grip={:eye} at={@waist} radius={stance.ring_radius()} beneath={[]}>children()</Handle>
-  <Handle grip={:base} at={corners.base} radius={9.0} beneath={[@waist]}/>
-  <Handle grip={:top} at={corners.top} radius={9.0} beneath={[@waist, corners.base]}/>
+  <Handle grip={:base} at={corners.base} radius={ring_radius} beneath={[@waist]}/>
+  <Handle grip={:top} at={corners.top} radius={ring_radius} beneath={[@waist, corners.base]}/>
 }
 
 // A handle reaches at most halfway to those that are drawn beneath it, or it would take their

@@ -1,7 +1,7 @@
-figure { position: relative; margin: 0 }
-.tip { position: absolute; top: 0.6rem; left: 0.85rem; font-size: 0.8rem; opacity: 0.8; pointer-events: none }
+figure { margin: 0 }
+.tip { margin-top: 0.3rem; color: var(--muted-foreground); font-size: 0.8rem; text-align: center }
 svg { display: block; width: 100%; border-radius: 10px; user-select: none }
-figcaption { min-height: 1.5rem; margin-top: 0.5rem; text-align: center }
+figcaption { min-height: 1.5rem; margin-top: 0.2rem; text-align: center }
 figcaption b { font-weight: 600; white-space: nowrap }
 
 .top { color: var(--top-sight) }
@@ -13,6 +13,8 @@ figcaption b { font-weight: 600; white-space: nowrap }
 .eye-level { stroke: currentColor; stroke-width: 1.2; stroke-dasharray: 6 4 }
 .ruler { fill: none; stroke: currentColor; stroke-width: 1.2 }
 
+.label { transform: translate(var(--wide-x), var(--wide-y)); font-size: var(--wide-size) }
+
 text {
   fill: currentColor;
   stroke: var(--sheet);
@@ -20,18 +22,16 @@ text {
   stroke-opacity: 0.8;
   stroke-linejoin: round;
   paint-order: stroke;
-  font-size: 16px;
+  text-anchor: middle;
+  dominant-baseline: central;
   font-weight: 600;
 }
 
-text.under { dominant-baseline: hanging }
-text.height { font: 700 24px var(--font-heading) }
+.height text { font-family: var(--font-heading); font-weight: 700 }
 
-/* The drawing shrinks on a phone, so its words are made larger to stay readable. */
 @container (max-width: 36rem) {
-  .tip { top: 0.3rem; left: 0.5rem; font-size: 0.7rem }
+  .tip { font-size: 0.7rem }
   figcaption { font-size: 0.75rem }
-  text { font-size: 24px }
-  text.height { font-size: 28px }
+  .label { transform: translate(var(--narrow-x), var(--narrow-y)); font-size: var(--narrow-size) }
   .line, .eye-level, .ruler { stroke-width: 3 }
 }

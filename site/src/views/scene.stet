@@ -1,15 +1,13 @@
 // The drawing of the surveyor, the tree and the two sighting triangles.
 import ../drawing/camera { Corners, scene_height, scene_width }
+import ../drawing/labels { lay_out, ruler_offset }
 import ../drawing/shapes { Point, arc, outline }
 import ../drawing/surveyor { Stance }
 import ../field_book
-import ../rules/figures { degrees, meters, signed }
+import ../rules/figures { meters }
 import ../rules/sighting { Sighting }
 import ./handles { Handles }
 import ./landscape { Backdrop, Ground, StandingTree, Surveyor }
-
-// The height's ruler stands clear of the crown.
-const ruler_offset = 76.0
 
 pub view Scene() {
   live read = field_book.survey.sighting
@@ -41,9 +39,10 @@ pub view Scene() {
       />
       if field_book.appraisal is some(appraisal) {
         <StandingTree appraisal={appraisal} base={@corners.base} scale={handles.lens.scale}/>
-        <Ruler read={@read} corners={@corners}/>
+        <Ruler corners={@corners}/>
       }
-      <Labels read={@read} corners={@corners}/>
+      <polyline class="eye-level" points={outline([@corners.eye, @corners.level])}/>
+      <Labels read={@read}/>
       <Handles corners={@corners} stance={@stance}>
         <Surveyor eye={@stance.eye} stature={@stance.stature} angle={@read.top}/>
       </Handles>
@@ -76,37 +75,32 @@ view Triangle(corners: Corners, to: Point, angle: Int, radius: F64, ...g) {
   </g>
 }
 
-view Labels(read: Sighting, corners: Corners) {
-  live eye = corners.eye
-  live gap = corners.level.x - @eye.x
-  live top = @eye.toward(max(read.top, 0), min(76.0, @gap * 0.6)).moved(-4.0, -10.0)
-  live base = @eye.toward(min(read.base, 0), min(76.0, @gap * 0.4)).moved(0.0, 8.0)
+view Ruler(corners: Corners) {
+  live top = corners.top.moved(ruler_offset, 0.0)
 
-  <polyline class="eye-level" points={outline([@eye, corners.level])}/>
-  <text class="top" x={@top.x} y={@top.y} text-anchor="end">{signed(read.top, degrees)}</text>
-  <text class="base under" x={@base.x} y={@base.y} text-anchor="middle">
-    {signed(read.base, degrees)}
-  </text>
-  <text x={@eye.x + @gap * 0.62} y={@eye.y - 8.0} text-anchor="middle">
-    {meters(read.reach().round().to_int_clamped())}
-  </text>
+  <path class="ruler" d="M{@top.write()} h-7 h14 h-7 V{corners.base.y} h-7 h14"/>
 }
 
-// The height, and how far each end of the tree is from eye level.
-view Ruler(read: Sighting, corners: Corners) {
-  live top = corners.top.moved(ruler_offset, 0.0)
-  live base = corners.base.moved(ruler_offset, 0.0)
-  live middle = (@top.y + @base.y) / 2.0
+// The figures are laid out for both kinds of screen, and the style sheet picks one.
+view Labels(read: Sighting) {
+  live has_tree = field_book.appraisal is not none
+  live wide = lay_out(read, handles.lens, @has_tree, :wide)
+  live narrow = lay_out(read, handles.lens, @has_tree, :narrow)
 
-  // The labels are kept apart even if the tree is drawn very small.
-  <path class="ruler" d="M{@top.write()} h-7 h14 h-7 V{@base.y} h-7 h14"/>
-  <g transform="translate({@top.x + 12.0} 0)">
-    <text class="top" y={min(@top.y, @middle - 18.0)}>{signed(read.top_rise(), meters)}</text>
-    <text class="height" y={@middle + 7.0}>{meters(read.span())}</text>
-    <text class="base under" y={max(@base.y + 5.0, @middle + 16.0)}>
-      {signed(read.base_rise(), meters)}
-    </text>
-  </g>
+  for i, label in @wide key i {
+    on_phone = @narrow[i]
+    <g
+      class="label {label.subject.name}"
+      style.--wide-x="{label.bounds.middle.x}px"
+      style.--wide-y="{label.bounds.middle.y}px"
+      style.--wide-size="{label.font_size}px"
+      style.--narrow-x="{on_phone.bounds.middle.x}px"
+      style.--narrow-y="{on_phone.bounds.middle.y}px"
+      style.--narrow-size="{on_phone.font_size}px"
+    >
+      <text textLength="{label.ems}em" lengthAdjust="spacingAndGlyphs">{label.text}</text>
+    </g>
+  }
 }
 
 // The sum that gives the height, as it would be said aloud.

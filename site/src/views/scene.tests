@@ -36,6 +36,8 @@ test "the scene is labeled with the readings, and shows each log" {
   tab = open_tab("/")
   expect tab.texts(css("#scene text"))
     == ["+21.54 m", "27.52 m", "−5.98 m", "+41.9°", "−14.0°", "24.00 m"]
+  expect tab.texts(css("#scene .top text")) == ["+21.54 m", "+41.9°"]
+  expect tab.texts(css("#scene .base text")) == ["−5.98 m", "−14.0°"]
   expect tab.count(css("#scene .piece.log")) == 5
   tab.click("Along the slope")
   expect tab.texts(css("#scene text")).last() == "23.29 m"
@@ -76,7 +78,11 @@ fn illegible(tab: BrowserTab) -> List<Text> {
 
   var faults = List<Text>()
   for i, box in boxes {
-    if handles.any(handle => handle.overlaps(box)) { faults.push("{words[i]} covers a handle") }
+    // The part of a handle that's dragged past the scene's edge isn't drawn.
+    if box.overlaps(scene) and handles.any(handle => handle.overlaps(box)) {
+      faults.push("{words[i]} covers a handle")
+    }
+
     is_figure = i < boxes.size - 1
     if is_figure and not is_inside(box, scene) { faults.push("{words[i]} is cut off") }
     for j in 0..i {
