@@ -149,6 +149,20 @@ test "the page fits a phone" {
   expect not tab.overflows_horizontally(css(".logs"))
 }
 
+// A touch screen has larger words and buttons than a narrow window.
+test "the page and its drawing fit a touch screen of any usual width" {
+  set_time_limit(120s)
+  tab = open_blank_tab()
+  tab.add_touch_screen()
+  tab.visit("/")
+  for width in [360, 320, 375, 390, 430, 768] {
+    tab.resize(width, 740)
+    scene = tab.bounding_box(css("#scene"))
+    expect scene.x + scene.width <= F64(width)
+    expect not tab.overflows_horizontally(css("html"))
+  }
+}
+
 test "a phone shows every word that a wide screen does, but for each log's place" {
   tab = open_tab("/")
   wording = css("main :not(:has(*), :is(th, td):nth-child(3), :is(th, td):nth-child(3) *)")
