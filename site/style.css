@@ -14,6 +14,7 @@ body { background: var(--paper) }
 
 main {
   display: grid;
+  grid-template-columns: minmax(0, 1fr);
   gap: 1.25rem;
   max-width: 78rem;
   margin: 0 auto;
