@@ -17,10 +17,10 @@ If the saved survey can't be read, the page shows the first example under a noti
 
 It's written in Stet, whose pages are experimental. It has been tried only in Chromium.
 
-## Questions for the owner
+## Limits
 
-- **Should the keyboard move the surveyor?** Only a drag shows the angles that she would read of the same tree from another place. Every entry can be typed.
-- **Should Undo outlast a reload?** Today "Start over" or an example, and then a reload, loses what she had entered.
+- **The keyboard doesn't move the surveyor.** Every entry can be typed.
+- **Undo doesn't outlast a reload.** After "Start over" or an example, and then a reload, what she had entered is gone.
 
 ## The rules, and what's proved
 
@@ -37,7 +37,11 @@ These are proved for every survey that the page accepts, of the functions that t
 - **Each end of a range can really happen,** unless the page says "at worst". For the height and the volume, some angles within the error give it, and for the logs, some height within the range does. A range is given just when all the angles within the error make a tree.
 - **The full search gives an exact range of logs for any mill,** if the height's range is at most 10 m wide and ends by 60 m. That the page runs that search and shows its answer is only tested.
 
-The rest is only tested: the advice on where to stand, dragging, the reading of typed numbers, saving and Undo, and all that the page draws. No proof covers the handing of the survey to those functions, or of their answers to the screen. Page tests read the figures and drawings back, compare them with answers that were worked out separately, and check the sum, the minimum and the ranges on generated surveys.
+The rest is only tested: the advice on where to stand, dragging, the reading of typed numbers, saving and Undo, and all that the page draws. No proof covers the handing of the survey to those functions, or of their answers to the screen. Page tests read the figures and drawings back, compare them with answers that were worked out separately, and check the sum, the minimum and the ranges on generated surveys. These three must always hold too, and are tested on generated cases:
+
+- **Once she has left the field of lengths, it shows just the lengths that are cut,** and a reload keeps them.
+- **No example is shown in place of her saved survey without a notice.**
+- **Every figure in the drawing of the tree can be read,** on a phone or a wide screen. None covers other words, a ring or the surveyor, or is cut off.
 
 A number's limits are checked at run time, when it's typed and when a saved survey is read.
 
@@ -61,7 +65,7 @@ A number's limits are checked at run time, when it's typed and when a saved surv
 |-|-|
 | rules/ | The forestry and its claims, with no vars or views. Start at survey.stet, and at spread.stet for the ranges |
 | rules/proofs/ | The longer lemmas |
-| drawing/ | The drawings' geometry, and what a drag does |
+| drawing/ | The drawings' geometry, where the figures go, and what a drag does |
 | field_book.stet | The saved survey, the edit in progress and Undo |
 | views/ | The page's parts, each beside its styles and tests |
 
