@@ -26,3 +26,13 @@ test "there's room for every figure, near and far, from straight down to straigh
     }
   }
 }
+
+// While the view glides back from a drag, it may still be framed for quite another sighting.
+test "there's room for every figure, even if the tree is far outside the scene" (
+  read: Sighting,
+  framed: Sighting,
+) {
+  for screen in Screen.all {
+    expect lay_out(read, Camera.fitting(framed), true, screen).size == 6
+  }
+}

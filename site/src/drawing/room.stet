@@ -13,9 +13,10 @@ fn Bounds.overlaps(self, other: Bounds) -> Bool {
     and (@middle.y - other.middle.y).abs() < (@height + other.height) / 2.0
 }
 
-fn Bounds.is_in_scene(self) -> Bool {
+fn Bounds.is_free(self, taken: [Bounds]) -> Bool {
   @width / 2.0 <= @middle.x <= scene_width - @width / 2.0
     and @height / 2.0 <= @middle.y <= scene_height - @height / 2.0
+    and not taken.any(other => @overlaps(other))
 }
 
 const clearance = 1.0
@@ -23,6 +24,8 @@ const clearance = 1.0
 // The free place that's nearest to the wanted one. Along each axis, that's either where it was
 // wanted or just clear of an edge, so only those places are tried.
 pub fn nearest_free(wanted: Bounds, taken: [Bounds]) -> Bounds? {
+  if wanted.is_free(taken) { return wanted }
+
   (across, down) = (wanted.width / 2.0 + clearance, wanted.height / 2.0 + clearance)
   var xs: List<F64> = [wanted.middle.x, across, scene_width - across]
   var ys: List<F64> = [wanted.middle.y, down, scene_height - down]
@@ -33,16 +36,8 @@ pub fn nearest_free(wanted: Bounds, taken: [Bounds]) -> Bounds? {
     }
   }
 
-  var best: Bounds? = none, least = scene_width + scene_height
-  for x in xs {
-    for y in ys {
-      place = Bounds { ..wanted, middle: Point { x, y } }
-      distance = (x - wanted.middle.x).hypot(y - wanted.middle.y)
-      if distance < least and place.is_in_scene() and not taken.any(other => other.overlaps(place)) {
-        (best, least) = (place, distance)
-      }
-    }
-  }
-
-  best
+  xs
+    .flat_map(x => ys.map(y => Bounds { ..wanted, middle: Point { x, y } }))
+    .filter(place => place.is_free(taken))
+    .min_by(place => (place.middle.x - wanted.middle.x).hypot(place.middle.y - wanted.middle.y))
 }

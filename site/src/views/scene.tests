@@ -147,3 +147,16 @@ test "every figure can be read during a drag, even one that runs off the edge" {
     wait(1s)
   }
 }
+
+test "the figures outlast a much taller tree that's chosen just after a drag" {
+  tab = open_tab("/")
+  sight(tab, "3", "-14", "41.9")
+  top = corners_of(tab, "#scene .top .triangle")[2]
+  tab.point_at(css("#scene"), top.x, top.y)
+  tab.pointer_down()
+  tab.pointer_up()
+  tab.click("Too close")
+  expect tab.count(css("#scene text")) == 6
+  wait(1s)
+  expect illegible(tab) == []
+}
