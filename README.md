@@ -5,10 +5,11 @@ A forestry calculator that runs in the browser. It turns two sighting angles, a 
 1. **Sight the tree.** Enter the distance, the angles to the top and the base (minus is below eye level), the girth at 1.3 m and the taper. Or drag the surveyor, the top or the base in the drawing. A swipe from anywhere else in it scrolls the page.
 2. **Cut it for the mill.** Give the mill's lengths, its minimum narrow end, the trim and the stump. The page finds the cut that yields the most wood.
 3. **Doubt the angles.** The stem is cut again with each angle higher and lower, and a chart shows where to stand so that an error matters least.
+4. **Tally the stand.** "Add to tally" records the tree under a number. The tally lists up to 500 trees, cuts them all for the present mill and error, and totals them by tree and by length. A tree can be opened and corrected, or removed, and the whole tally downloaded as tally.csv.
 
-The survey is saved in the browser as it's typed. An edit can be undone until the page is reloaded, or another tab changes the survey.
+The survey is saved in the browser as it's typed, and so is the tally. An edit can be undone until the page is reloaded, or another tab changes either.
 
-If the saved survey can't be read, the page shows the first example under a notice that says so. The notice and the saved text both stay until her first edit. One that's refused, called off or changes nothing doesn't count.
+If the saved survey can't be read, the page shows the first example under a notice that says so. The notice and the saved text both stay until her first edit. One that's refused, called off or changes nothing doesn't count. The tally is saved apart, so damage to one leaves the other. If the tally can't be read, she can begin another, and its notice and text stay until she discards them. Each notice offers its text as a download.
 
     stet run --watch    # serves it at http://127.0.0.1:8080 (needs Node 22.15 or later)
     stet prove          # proves the claims
@@ -58,6 +59,17 @@ A number's limits are checked at run time, when it's typed and when a saved surv
 - **A typed log length** is added by Enter or by leaving the field, as one step of Undo, and never before. Leaving always empties the text, with a message if the length is refused or would be a ninth. Escape empties it and adds nothing. Removing a length by its ×, or looking at another window, isn't leaving the field.
 - **A tree** has to be over 1.3 m and at most 150 m tall, and a mill has up to eight lengths. Each field says what it takes if an entry is refused.
 - **The three usual tapers** are only starting points, and aren't figures for any species.
+
+## The tally's rules
+
+- **A tree's number** is 1 to 9999, in digits alone, so "1,000" is refused and never read as 1. The page offers one more than the highest, or the lowest free one after 9999. A used or bad number, angles that make no tree and a 501st tree are refused with the reason. A number that's typed isn't saved until its tree is.
+- **The total's range** is from the sum of the lows to the sum of the highs. It's "No change" if those are equal, and "Unsure", with the trees' numbers, if any tree has no range.
+- **While the tally is being cut again,** it says so, its figures are blank, and it can't be downloaded. Trees can still be added, opened and removed. The list shows 25 at a time, and the totals and the download cover them all.
+- **A correction** changes the tally only on "Save tree". That or "Cancel" brings back the entries from before, and a change to the mill or the error stays. Opening another tree, an example, "Start over", removing the open tree or clearing the tally cancels it first. "Open" on the open tree keeps what's been typed. Like the entries, an open tree outlasts a reload and is the same in every tab.
+- **Undo** takes back adding, saving, removing or clearing as one step each, and "Open" and "Cancel" too. Undoing "Save tree" opens the tree again, with the correction unsaved.
+- **"Clear the tally"** asks first, and asks again if another tab changed the tally meanwhile.
+- **The examples and "Start over"** never touch a tallied tree. While there is one, "Start over" keeps the mill and the error.
+- **The download** is plain ASCII, so its header says "deg" and "m3".
 
 ## The code
 
