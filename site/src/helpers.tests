@@ -1,5 +1,8 @@
 import test_tabs { BrowserTab, css }
 import ./drawing/shapes { Point }
+import ./rules/sighting { Sighting }
+import ./rules/stem { Trunk }
+import ./rules/tally { Tree }
 
 pub fn sight(tab: BrowserTab, distance: Str, base: Str, top: Str) {
   tab.type("Distance", distance)
@@ -15,4 +18,26 @@ pub fn corners_of(tab: BrowserTab, selector: Str) -> List<Point> {
     (x, y) = pair.cut(',')
     Point { x: x.to_float() else panic("{pair}"), y: y?.to_float() else panic("{pair}") }
   })
+}
+
+fn tree(number: tally.Number, sighting: Sighting, girth: stem.Girth) -> Tree {
+  Tree { number, sighting, trunk: Trunk { girth, taper: 110, crown: 35 } }
+}
+
+// The last of these has no logs.
+pub fn three_trees() -> List<Tree> {
+  [
+    tree(1, Sighting { distance: 2400, tape: :level, top: 419, base: -140 }, 1600),
+    tree(2, Sighting { distance: 2000, tape: :slope, top: 500, base: 80 }, 1200),
+    tree(7, Sighting { distance: 1500, tape: :level, top: 300, base: -50 }, 450),
+  ]
+}
+
+// With 5° of error, its top could be straight overhead.
+pub fn steep_tree(number: tally.Number) -> Tree {
+  tree(number, Sighting { distance: 200, tape: :level, top: 850, base: -140 }, 1600)
+}
+
+pub fn first_tree_times(count: Size) -> List<Tree> {
+  List.filled_by(count, i => Tree { ..three_trees()[0], number: i + 1 })
 }

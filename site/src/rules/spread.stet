@@ -163,6 +163,17 @@ pub fn spread_of(survey: Survey, search: Search = :patient) -> Spread? {
   }
 }
 
+// The range of volume alone, which is far quicker to find than the range of logs.
+pub fn volume_range(survey: Survey) -> Range? {
+  claim never panics
+  claim every search: Search {
+    if spread_of(survey, search: search) returns whole { result == whole?.volume }
+  }
+
+  (short, tall) = try extremes(survey.sighting, survey.error)
+  Range { low: plan_at(survey, short.height).volume(), high: plan_at(survey, tall.height).volume() }
+}
+
 proof fn volume_grows(survey: Survey, low: Height, high: Height) {
   require low <= high
   claim plan_at(survey, low).volume() <= plan_at(survey, high).volume()
