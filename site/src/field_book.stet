@@ -1,4 +1,4 @@
-// The survey that's on the page, which is saved in the browser.
+// The survey that's on the page and the tally, which are saved in the browser.
 //
 // The page shows only what's saved, so each key and each move of a slider is saved as it's made. A
 // whole edit, such as typing a number, is still one step to undo or to call off.
@@ -6,17 +6,23 @@ import storage
 import worker
 import extra/undo
 import widgets/toasts
+import ./rules/book { Book }
 import ./rules/entries { Entry }
 import ./rules/examples
 import ./rules/misreading
 import ./rules/spread { Spread, spread_of }
 import ./rules/survey { Survey }
+import ./rules/tally { Number, Tally, tree_of }
 
 const saved_as = "survey"
+const tally_saved_as = "tally"
 
 live saved = storage.slot(saved_as, examples.first_survey, on.outside_change: forget_edits())
 
-var history = undo.History<Survey>.new()
+// The tally is saved apart, so that a key or a move of a slider doesn't write it all out again.
+live saved_tally = storage.slot(tally_saved_as, Tally(), on.outside_change: forget_edits())
+
+var history = undo.History<Book>.new()
 
 // The survey as it was when the edit that's under way began.
 var before_edit: Survey? = none
@@ -38,6 +44,10 @@ pub live is_stand_in = @saved.is_unreadable
 pub live is_replacing_stand_in = @unread_before_edit is not none
 
 pub live survey = if @is_stand_in { examples.first_survey } else { @saved.value }
+pub live tally = Frozen.of(copy @saved_tally.value)
+pub live book = Book { survey: @survey, tally: @tally }
+pub live offered_number = @tally.next_number()
+
 pub live outcome = @survey.appraise()
 pub live appraisal = @outcome.appraisal()
 pub live cases = misreading.cases(@survey)
@@ -111,7 +121,10 @@ pub fn cancel_edit() {
 
 pub fn finish_edit() {
   if @typing is some((entry, text)) and entry.quantity.read(text) is none { explain_refusal(entry) }
-  if @before_edit is some(before) and before != @survey { @history.record(before) }
+  if @before_edit is some(before) and before != @survey {
+    @history.record(Book { ..@book, survey: before })
+  }
+
   end_edit()
 }
 
@@ -125,19 +138,50 @@ pub fn change(take next: Survey) {
   finish_edit()
 }
 
-pub fn step_back() {
+// Records the entries under the typed number, or else the offered one. It fails with a Refusal.
+pub fn record_tree(typed: Text?) -> Number {
+  begin_step()
+  tree = tree_of(@survey, typed else "{@offered_number}")
+  take_step(@book.adding(tree))
+  tree.number
+}
+
+pub fn start_over() {
+  begin_step()
+  take_step(@book.started_over())
+}
+
+// A tab that was asleep may not have heard of another's trees yet, and would save over them.
+fn begin_step() {
   finish_edit()
-  var shown = copy @survey
-  if @history.undo(edit shown) { @saved.set(shown) }
+  @saved_tally.read_again()
+}
+
+fn take_step(take next: Book) {
+  if next == @book { return }
+  @history.record(@book)
+  store(next)
+}
+
+// A part that hasn't changed isn't written, so its text stays even if it can't be read.
+fn store(next: Book) {
+  if next.tally != @tally { @saved_tally.set(next.tally.value) }
+  if next.survey != @survey { @saved.set(next.survey) }
+}
+
+pub fn step_back() {
+  begin_step()
+  var shown = copy @book
+  if @history.undo(edit shown) { store(shown) }
 }
 
 pub fn step_forward() {
-  finish_edit()
-  var shown = copy @survey
-  if @history.redo(edit shown) { @saved.set(shown) }
+  begin_step()
+  var shown = copy @book
+  if @history.redo(edit shown) { store(shown) }
 }
 
-// Another tab has changed the survey, and going back to before that would erase its work.
+// Another tab has made a change, and going back to before that would erase its work.
 fn forget_edits() {
   end_edit()
   @history.clear()

@@ -1,8 +1,10 @@
-import test_tabs { BrowserTab, css }
+import json
+import test_tabs { BrowserTab, css, open_blank_tab, open_tab }
 import ./drawing/shapes { Point }
+import ./rules/entries { Quantity }
 import ./rules/sighting { Sighting }
 import ./rules/stem { Trunk }
-import ./rules/tally { Tree }
+import ./rules/tally { Tally, Tree }
 
 pub fn sight(tab: BrowserTab, distance: Str, base: Str, top: Str) {
   tab.type("Distance", distance)
@@ -41,3 +43,37 @@ pub fn steep_tree(number: tally.Number) -> Tree {
 pub fn first_tree_times(count: Size) -> List<Tree> {
   List.filled_by(count, i => Tree { ..three_trees()[0], number: i + 1 })
 }
+
+pub fn add_tree(tab: BrowserTab, added: Tree) {
+  read = added.sighting
+  tab.click(if read.tape == :level { "On the level" } else { "Along the slope" })
+  sight(
+    tab,
+    Quantity.distance.write(read.distance),
+    Quantity.angle.write(read.base),
+    Quantity.angle.write(read.top),
+  )
+  tab.type("Girth at chest height", Quantity.girth.write(added.trunk.girth))
+  tab.type("Tree number", "{added.number}")
+  tab.click("Add to tally")
+}
+
+pub fn open_with_the_three() -> BrowserTab {
+  tab = open_tab("/")
+  for i in [0, 2, 1] { add_tree(tab, three_trees()[i]) }
+  tab
+}
+
+pub fn open_with_trees(trees: List<Tree>) -> BrowserTab {
+  tab = open_blank_tab()
+  tab.store(:local, "tally", json.fill(`{"trees":?}`, trees))
+  tab.visit("/")
+  tab
+}
+
+pub fn saved_trees(tab: BrowserTab) -> List<Tree> {
+  text = tab.stored(:local, "tally") else return []
+  json.try_decode<Tally>(text)?.trees else panic("the tally can't be read")
+}
+
+pub fn message(tab: BrowserTab) -> Text { tab.texts(css("#tally-message")).join("") }

@@ -63,7 +63,7 @@ view Doubt(range: Range?, places: Int, is_loose: Bool = false) {
   </dd>
 }
 
-fn explain(problem: Problem, span: Int) -> Text {
+pub fn explain(problem: Problem, span: Int) -> Text {
   match problem {
     :top_not_above_base => "The angle to the top has to be higher than the angle to the base. An angle below eye level takes a minus sign."
     :too_short => "That makes the tree {meters(span)} tall, which doesn't pass chest height. Check the distance and the angles."

@@ -5,6 +5,7 @@ import ../rules/examples { TaperPreset }
 import ../rules/figures
 import ../rules/sighting { Sighting, Tape }
 import ./fields { NumberField, Slider }
+import ./tally_entry { TallyEntry }
 
 table describe_tape(tape: Tape) -> Str {
   :level => "On the level"
@@ -73,11 +74,12 @@ pub view Readings() {
       </div>
     </NumberField>
     <NumberField entry={:crown} hint="Top part that narrows to a point"/>
-    // This comes last, so that nothing moves under the pointer when it appears.
+    // This comes after the sliders, so that none moves under the pointer when it appears.
     if field_book.appraisal?.tree.runs_out_at() is some(at) {
       <p class="alert warning" role="alert">
         "At this taper the trunk narrows to nothing {figures.meters(at)} up, short of the top. Check the taper and the girth."
       </p>
     }
+    <TallyEntry/>
   </div>
 }

@@ -1,7 +1,7 @@
 // The examples, and the buttons that take an edit back.
 import icons { Icon }
 import ../field_book
-import ../rules/examples { Example, first_survey }
+import ../rules/examples { Example }
 
 pub view Toolbar() {
   <div class="toolbar">
@@ -25,8 +25,8 @@ pub view Toolbar() {
       </button>
       <button
         class="ghost"
-        disabled={field_book.survey == first_survey}
-        on.click={field_book.change(first_survey)}
+        disabled={field_book.book == field_book.book.started_over()}
+        on.click={field_book.start_over()}
       >
         "Start over"
       </button>
