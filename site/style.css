@@ -43,6 +43,9 @@ main > section {
   background: var(--sheet);
 }
 
+/* The tally has no form. */
+main > section.full { grid-template: "title" "result" / minmax(0, 1fr) }
+
 h2 { grid-area: title; display: flex; gap: 0.6rem; align-items: center; font: 700 1.45rem var(--font-heading) }
 
 h2::before {

@@ -8,6 +8,7 @@ import ./views/method { Method }
 import ./views/mill_order { MillOrder }
 import ./views/readings { Readings }
 import ./views/scene { Scene }
+import ./views/tally_sheet { TallySheet }
 import ./views/toolbar { Toolbar }
 
 view Page() {
@@ -33,6 +34,10 @@ view Page() {
       <h2 id="doubt">"Doubt the angles"</h2>
       <ErrorForm/>
       <div class="result"><Cases/></div>
+    </section>
+    <section class="full" aria-labelledby="stand">
+      <h2 id="stand">"Tally the stand"</h2>
+      <TallySheet/>
     </section>
     <Method/>
     <toasts.ToastList/>

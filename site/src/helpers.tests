@@ -77,3 +77,15 @@ pub fn saved_trees(tab: BrowserTab) -> List<Tree> {
 }
 
 pub fn message(tab: BrowserTab) -> Text { tab.texts(css("#tally-message")).join("") }
+
+pub fn totals(tab: BrowserTab) -> Text {
+  tab.texts(css("#total-trees, #total-logs, #total-volume, #total-range")).join(" | ")
+}
+
+pub fn tree_rows(tab: BrowserTab) -> List<Text> {
+  tab.texts(css("#trees td:nth-child(-n + 6)")).chunks(6).list().map(row => row.join(" | "))
+}
+
+pub fn pile_rows(tab: BrowserTab) -> List<Text> {
+  tab.texts(css("#piles td")).chunks(3).list().map(row => row.join(" | "))
+}

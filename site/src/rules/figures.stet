@@ -7,6 +7,14 @@ pub fn decimal(units: Int, places: Int) -> Text {
   if places == 0 { whole } else { "{whole}.{(units.abs() % scale).zero_pad(places)}" }
 }
 
+// The same with a comma between the thousands, for a total.
+pub fn grouped(units: Int, places: Int) -> Text {
+  require units >= 0 and places > 0
+
+  scale = 10.pow(places)
+  "{(units / scale).with_commas()}.{(units % scale).zero_pad(places)}"
+}
+
 // Reads such a count. It takes a comma for the point, and refuses what would have to be rounded.
 pub fn read_decimal(typed: Str, places: Int) -> Int? {
   text = typed.trim().replace(",", ".").replace("−", "-")

@@ -48,16 +48,18 @@ view Figures(appraisal: Appraisal) {
   </dl>
 }
 
+pub fn write_range(range: Range?, write: fn(Int) -> Text) -> Text {
+  match range {
+    none => "Unsure"
+    some(known) if known.low == known.high => "No change"
+    some(known) => "{write(known.low)} to {write(known.high)}"
+  }
+}
+
 // A loose range holds every answer, but its ends may never happen.
 view Doubt(range: Range?, places: Int, is_loose: Bool = false) {
   <dd class="doubt">
-    <b>
-      match range {
-        none => "Unsure"
-        some(known) if known.low == known.high => "No change"
-        some(known) => "{decimal(known.low, places)} to {decimal(known.high, places)}"
-      }
-    </b>
+    <b>{write_range(range, units => decimal(units, places))}</b>
     if is_loose { " at worst," }
     " with {degrees(field_book.survey.error)} of error"
   </dd>

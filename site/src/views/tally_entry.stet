@@ -3,6 +3,7 @@ import ../field_book
 import ../rules/book { Book }
 import ../rules/tally { Refusal, max_number, max_trees }
 import ./answer
+import ./tally_sheet { RunningTotal }
 
 // What came of pressing the button, and the book that it's true of.
 data Message { text: Text, is_refusal: Bool, book: Book }
@@ -59,6 +60,7 @@ pub view TallyEntry() {
       <small id="hint-tree-number">"From 1 to {max_number}"</small>
     </div>
     <div class="buttons"><button class="primary">"Add to tally"</button></div>
+    <p id="running-total"><RunningTotal/></p>
     <p id="tally-message" role="status" class.danger={@message?.is_refusal == true}>
       {@message?.text else ""}
     </p>

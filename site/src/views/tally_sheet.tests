@@ -1,0 +1,87 @@
+import test_tabs { BrowserTab, css, open_blank_tab, open_tab, wait }
+import ../helpers {
+  add_tree, first_tree_times, open_with_the_three, open_with_trees, pile_rows, steep_tree,
+  tree_rows,
+}
+
+with test_tabs
+
+test "an empty tally says how to begin" {
+  tab = open_tab("/")
+  expect tab.texts(css("#running-total, #tally"))
+    == ["The tally is empty.", "No trees yet. Enter a tree in part 1, and press “Add to tally”."]
+}
+
+test "the three are listed by number under their totals, also after a reload" {
+  tab = open_with_the_three()
+  if each(false, true) { tab.reload() }
+  expect tree_rows(tab) == [
+    "1 | 160 cm | 27.52 m | 5 | 2.695 m³ | 2.634 to 2.761",
+    "2 | 120 cm | 20.82 m | 3 | 1.148 m³ | 1.105 to 1.170",
+    "7 | 45 cm | 9.97 m | 0 | 0.000 m³ | No change",
+  ]
+  expect helpers.totals(tab) == "3 | 8 | 3.843 m³ | 3.739 to 3.931"
+  expect pile_rows(tab)
+    == ["4.10 m | 3 | 0.999 m³", "4.70 m | 1 | 0.899 m³", "5.30 m | 4 | 1.945 m³"]
+  expect tab.texts(css("#running-total")) == ["Tally: 3 trees, 8 logs, 3.843 m³"]
+}
+
+test "a new minimum cuts every tree again, and outlasts an example and starting over" {
+  tab = open_with_the_three()
+  tab.type("Minimum narrow end", "25")
+  expect tree_rows(tab)[0].contains("| 4 | 2.605 m³ |")
+    and tree_rows(tab)[1].contains("| 3 | 1.022 m³ |")
+  expect helpers.totals(tab) == "3 | 7 | 3.627 m³ | 3.543 to 3.676"
+  expect pile_rows(tab)
+    == ["4.10 m | 4 | 1.336 m³", "4.70 m | 1 | 0.518 m³", "5.30 m | 2 | 1.773 m³"]
+
+  tab.type("Error in each angle", "2")
+  tab.click("Too close")
+  tab.click("Start over")
+  expect (tab.value("Distance"), tab.value("Girth at chest height")) == ("24", "160")
+  expect (tab.value("Minimum narrow end"), tab.value("Error in each angle")) == ("25", "2")
+  expect tab.texts(css("#total-volume")) == ["3.627 m³"] and tab.is_disabled("Start over")
+}
+
+test "the total's range is unsure if any tree's is, and names those trees" {
+  tab = open_tab("/")
+  tab.click("Add to tally")
+  add_tree(tab, steep_tree(2))
+  expect helpers.totals(tab) == "2 | 9 | 5.163 m³ | 4.826 to 5.536"
+  tab.type("Error in each angle", "5")
+  expect helpers.totals(tab) == "2 | 9 | 5.163 m³ | Unsure"
+  expect tab.texts(css("#trees td:nth-child(6)")) == ["2.363 to 2.962", "Unsure"]
+  expect tab.is_visible("Unsure with 5.0° of error, since tree 2 has no range")
+  add_tree(tab, steep_tree(1234))
+  expect tab.is_visible("Unsure with 5.0° of error, since trees 2, 1234 have no range")
+}
+
+fn is_lagging(tab: BrowserTab) -> Bool { tab.is_visible("Cutting the tally again…") }
+
+test "500 trees are cut in the background, and no old figure shows meanwhile" {
+  set_time_limit(120s)
+  tab = open_with_trees(first_tree_times(500))
+  wait(1s)
+  expect helpers.totals(tab) == "500 | 2,500 | 1,347.500 m³ | 1,317.000 to 1,380.500"
+  expect tab.texts(css("#running-total")) == ["Tally: 500 trees, 2,500 logs, 1,347.500 m³"]
+  tab.type("Distance", "20")
+  expect not is_lagging(tab)
+
+  for length in ["2.5", "3", "3.7", "4", "6"] {
+    tab.type("Log lengths", length)
+    tab.press("enter")
+  }
+
+  expect is_lagging(tab) and helpers.totals(tab) == "500 | … | …"
+  expect tab.texts(css("#running-total")) == ["Tally: 500 trees, being cut again…"]
+  expect tree_rows(tab)[0] == "1 | 160 cm | … | … | … | …" and not tab.has_text(css("#tally"), "m³")
+
+  wait(1s)
+  expect not is_lagging(tab)
+  expect helpers.totals(tab) == "500 | 2,000 | 1,354.500 m³ | 1,324.000 to 1,383.000"
+  expect pile_rows(tab)
+    == ["2.50", "3.00", "3.70", "4.00", "4.10", "4.70"].map(it => "{it} m | 0 | 0.000 m³")
+      + ["5.30 m | 1,000 | 382.500 m³", "6.00 m | 1,000 | 972.000 m³"]
+  tab.click("Next page")
+  expect tree_rows(tab)[0] == "26 | 160 cm | 27.52 m | 4 | 2.709 m³ | 2.648 to 2.766"
+}
