@@ -1,4 +1,5 @@
 // A calculator for the timber in a standing tree.
+import widgets/dialog
 import widgets/toasts
 import ./views/answer { Answer }
 import ./views/cut { Cut }
@@ -40,6 +41,7 @@ view Page() {
       <TallySheet/>
     </section>
     <Method/>
+    <dialog.ConfirmDialog/>
     <toasts.ToastList/>
   </main>
 }

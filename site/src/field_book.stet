@@ -146,6 +146,17 @@ pub fn record_tree(typed: Text?) -> Number {
   tree.number
 }
 
+pub fn remove_tree(number: Number) {
+  begin_step()
+  take_step(@book.removing(number))
+}
+
+// This clears nothing if the tally is no longer the one that she agreed to lose.
+pub fn clear_tally(agreed: Tally) {
+  begin_step()
+  if @tally.value == agreed { take_step(@book.cleared()) }
+}
+
 pub fn start_over() {
   begin_step()
   take_step(@book.started_over())

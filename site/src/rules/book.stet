@@ -14,6 +14,14 @@ pub fn Book.adding(self, tree: Tree) -> Book {
   Book { ..self, tally: Frozen.of(@tally.adding(tree)) }
 }
 
+pub fn Book.removing(self, number: Int) -> Book {
+  claim result.tally.value == @tally.without(number)
+
+  Book { ..self, tally: Frozen.of(@tally.without(number)) }
+}
+
+pub fn Book.cleared(self) -> Book { Book { ..self, tally: Frozen.of(Tally()) } }
+
 pub fn Book.started_over(self) -> Book {
   claim result.tally == @tally
   claim if not @tally.trees.is_empty() {

@@ -1,6 +1,8 @@
 // The tally: its totals, and the list of its trees.
 import fields
 import extra/data_table
+import widgets/dialog
+import widgets/toasts
 import ../field_book
 import ../rules/entries { Quantity }
 import ../rules/figures { cubic_meters, decimal, grouped, meters }
@@ -31,8 +33,33 @@ pub view RunningTotal() {
   }
 }
 
+// She's asked again if another tab changes the tally while the question is open.
+action ask_to_clear() {
+  skip if running
+
+  while not field_book.tally.trees.is_empty() {
+    asked = copy field_book.tally
+    detail = "That removes {asked.trees.size.with_noun("tree", "trees")}."
+    agrees = await dialog.confirm(
+      "Clear the tally?",
+      detail: detail,
+      accept: "Clear",
+      decline: "Keep",
+      is_destructive: true,
+    )
+    if not agrees { return }
+    field_book.clear_tally(asked.value)
+  }
+}
+
+fn remove(number: Number) {
+  field_book.remove_tree(number)
+  toasts.show("Removed tree {number}.")
+}
+
 pub view TallySheet() {
-  <div class="result" id="tally">
+  // This takes the focus when a row goes.
+  <div class="result" id="tally" tabindex="-1">
     if field_book.tally.trees.is_empty() {
       <p class="empty">"No trees yet. Enter a tree in part 1, and press “Add to tally”."</p>
     } else {
@@ -41,6 +68,7 @@ pub view TallySheet() {
         <PileTable/>
       </div>
       <div class="row">
+        <button on.click={ask_to_clear()}>"Clear the tally"</button>
         <p id="tally-lag" class="muted" role="status">
           if tally_figures.cut is none { "Cutting the tally again…" }
         </p>
@@ -128,6 +156,7 @@ const tree_columns: List<data_table.Column> = [
   data_table.column("logs", "Logs", sortable: false, numeric: true),
   data_table.column("volume", "Volume", sortable: false, numeric: true),
   data_table.column("range", "Range", sortable: false, numeric: true),
+  data_table.actions_column("Actions", width: 170),
 ]
 
 view TreeTable() {
@@ -139,9 +168,18 @@ view TreeTable() {
     view cell(row, field) {
       match field {
         "number" => "{row.number}"
+        "actions" => <RowButtons number={row.number}/>
         else => "{@table.cell_text(row, field)}"
       }
     }
   </data_table.Table>
   if @table.page_count > 1 { <data_table.Footer table={@table} label="Pages of trees"/> }
+}
+
+view RowButtons(number: Number) {
+  <div class="row-buttons">
+    <button class="small ghost" aria-label="Remove tree {number}" on.click={remove(number)}>
+      "Remove"
+    </button>
+  </div>
 }

@@ -85,3 +85,32 @@ test "500 trees are cut in the background, and no old figure shows meanwhile" {
   tab.click("Next page")
   expect tree_rows(tab)[0] == "26 | 160 cm | 27.52 m | 4 | 2.709 m³ | 2.648 to 2.766"
 }
+
+test "removing a tree and clearing the tally are each one step of Undo" {
+  tab = open_with_the_three()
+  tab.click("Remove tree 1")
+  expect tab.texts(css("#trees td:first-child")) == ["2", "7"]
+  expect helpers.totals(tab) == "2 | 3 | 1.148 m³ | 1.105 to 1.170"
+
+  tab.click("Clear the tally")
+  tab.click("Keep")
+  expect tree_rows(tab).size == 2
+  tab.click("Clear the tally")
+  expect tab.is_visible("That removes 2 trees.")
+  tab.click("Clear")
+  expect tab.is_visible("The tally is empty.") and tree_rows(tab) == []
+
+  tab.click("Undo")
+  tab.click("Undo")
+  expect helpers.totals(tab) == "3 | 8 | 3.843 m³ | 3.739 to 3.931"
+}
+
+test "clearing asks again if another tab has added a tree meanwhile" {
+  (tab, other) = (open_with_the_three(), open_tab("/"))
+  tab.click("Clear the tally")
+  other.click("Add to tally")
+  tab.click("Clear")
+  expect tab.is_visible("That removes 4 trees.") and helpers.saved_trees(other).size == 4
+  tab.click("Clear")
+  expect helpers.saved_trees(other) == []
+}
