@@ -46,7 +46,7 @@ main > section {
 /* The tally has no form. */
 main > section.full { grid-template: "title" "result" / minmax(0, 1fr) }
 
-h2 { grid-area: title; display: flex; gap: 0.6rem; align-items: center; font: 700 1.45rem var(--font-heading) }
+h2 { grid-area: title; display: flex; gap: 0.6rem; align-items: center; font: 700 1.45rem var(--font-heading); scroll-margin-top: 1rem }
 
 h2::before {
   counter-increment: step;

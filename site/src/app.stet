@@ -9,6 +9,7 @@ import ./views/method { Method }
 import ./views/mill_order { MillOrder }
 import ./views/readings { Readings }
 import ./views/scene { Scene }
+import ./views/tally_entry { CorrectionNotice }
 import ./views/tally_sheet { TallySheet }
 import ./views/toolbar { Toolbar }
 
@@ -24,7 +25,7 @@ view Page() {
     <section aria-labelledby="sight">
       <h2 id="sight">"Sight the tree"</h2>
       <Readings/>
-      <div class="result"><Answer/><Scene/></div>
+      <div class="result"><CorrectionNotice/><Answer/><Scene/></div>
     </section>
     <section aria-labelledby="cut">
       <h2 id="cut">"Cut it for the mill"</h2>

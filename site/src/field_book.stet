@@ -2,13 +2,15 @@
 //
 // The page shows only what's saved, so each key and each move of a slider is saved as it's made. A
 // whole edit, such as typing a number, is still one step to undo or to call off.
+import format { Flat }
+import json { Json }
 import storage
 import worker
 import extra/undo
 import widgets/toasts
-import ./rules/book { Book }
+import ./rules/book { Book, Correction }
 import ./rules/entries { Entry }
-import ./rules/examples
+import ./rules/examples { Example }
 import ./rules/misreading
 import ./rules/spread { Spread, spread_of }
 import ./rules/survey { Survey }
@@ -17,7 +19,13 @@ import ./rules/tally { Number, Tally, tree_of }
 const saved_as = "survey"
 const tally_saved_as = "tally"
 
-live saved = storage.slot(saved_as, examples.first_survey, on.outside_change: forget_edits())
+// With no tree open, this is written just as a Survey is.
+data SavedSurvey { survey: Flat<Survey>, correction: Correction? }
+SavedSurvey is Json
+
+const first_visit = SavedSurvey { survey: Flat(examples.first_survey), correction: none }
+
+live saved = storage.slot(saved_as, first_visit, on.outside_change: forget_edits())
 
 // The tally is saved apart, so that a key or a move of a slider doesn't write it all out again.
 live saved_tally = storage.slot(tally_saved_as, Tally(), on.outside_change: forget_edits())
@@ -39,14 +47,17 @@ var opened_on_unread = @saved.is_unreadable
 // last good value, which is right for a tab that was showing her tree when the text was damaged. In
 // a tab that opened on that text, it may be left from an edit that another tab called off.
 pub live is_stand_in = @saved.is_unreadable
-  and (@saved.value == examples.first_survey or (@opened_on_unread and not @saved.has_failed))
+  and (@saved.value == first_visit or (@opened_on_unread and not @saved.has_failed))
 
 pub live is_replacing_stand_in = @unread_before_edit is not none
 
-pub live survey = if @is_stand_in { examples.first_survey } else { @saved.value }
+live entered = if @is_stand_in { first_visit } else { @saved.value }
+
+pub live survey = @entered.survey.value
+pub live correction = @entered.correction
 pub live tally = Frozen.of(copy @saved_tally.value)
-pub live book = Book { survey: @survey, tally: @tally }
-pub live offered_number = @tally.next_number()
+pub live book = Book { survey: @survey, correction: @correction, tally: @tally }
+pub live offered_number = @correction?.number else @tally.next_number()
 
 pub live outcome = @survey.appraise()
 pub live appraisal = @outcome.appraisal()
@@ -105,7 +116,7 @@ fn save(take next: Survey) {
   }
 
   if next == @survey { return }
-  @saved.set(next)
+  @saved.set(SavedSurvey { survey: Flat(next), correction: @correction })
 
   // An edit that comes to nothing mustn't leave the example saved as if it were hers.
   if next == @before_edit and @unread_before_edit is some(text) {
@@ -142,8 +153,18 @@ pub fn change(take next: Survey) {
 pub fn record_tree(typed: Text?) -> Number {
   begin_step()
   tree = tree_of(@survey, typed else "{@offered_number}")
-  take_step(@book.adding(tree))
+  take_step(@book.recording(tree))
   tree.number
+}
+
+pub fn open_tree(number: Number) {
+  begin_step()
+  take_step(@book.opening(number))
+}
+
+pub fn close_tree() {
+  begin_step()
+  take_step(@book.closed())
 }
 
 pub fn remove_tree(number: Number) {
@@ -155,6 +176,11 @@ pub fn remove_tree(number: Number) {
 pub fn clear_tally(agreed: Tally) {
   begin_step()
   if @tally.value == agreed { take_step(@book.cleared()) }
+}
+
+pub fn show_example(example: Example) {
+  begin_step()
+  take_step(@book.showing(example))
 }
 
 pub fn start_over() {
@@ -177,7 +203,8 @@ fn take_step(take next: Book) {
 // A part that hasn't changed isn't written, so its text stays even if it can't be read.
 fn store(next: Book) {
   if next.tally != @tally { @saved_tally.set(next.tally.value) }
-  if next.survey != @survey { @saved.set(next.survey) }
+  rest = SavedSurvey { survey: Flat(next.survey), correction: next.correction }
+  if rest != @entered { @saved.set(rest) }
 }
 
 pub fn step_back() {

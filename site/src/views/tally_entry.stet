@@ -1,4 +1,4 @@
-// The tree's number, and the button that records it in the tally.
+// The tree's number, and the buttons that record it in the tally.
 import ../field_book
 import ../rules/book { Book }
 import ../rules/tally { Refusal, max_number, max_trees }
@@ -17,10 +17,29 @@ fn explain(refusal: Refusal) -> Text {
   }
 }
 
+pub view CorrectionNotice() {
+  if field_book.correction is some(open) {
+    <p class="alert primary" id="correcting" tabindex="-1">
+      "You're correcting tree {open.number}. The tally changes only when you press “Save tree”."
+    </p>
+  }
+}
+
 pub view TallyEntry() {
-  // This is none while the field has the number that the page offers.
-  var typed: Text? = none
+  live open = field_book.correction?.number
+
+  // Each of these is none until she types over the number that the page offers.
+  var typed_for_new: Text? = none
+  var typed_for_open: Text? = none
+  live typed = if @open is none { @typed_for_new } else { @typed_for_open }
+
   var message: Message? = none
+
+  task drop_old_number {
+    restart on @open
+
+    @typed_for_open = none
+  }
 
   task drop_old_message {
     run while @message is some(said) and said.book != field_book.book
@@ -32,15 +51,22 @@ pub view TallyEntry() {
     @message = Message { text, is_refusal, book: field_book.book }
   }
 
-  fn type_number(text: Text?) { (@typed, @message) = (text, none) }
+  fn type_number(text: Text?) {
+    if @open is none { @typed_for_new = text } else { @typed_for_open = text }
+    @message = none
+  }
 
   fn record() {
+    is_new = @open is none
     number = field_book.record_tree(@typed) catch refusal {
-      return report("Not added. {explain(refusal)}", is_refusal: true)
+      return report(
+        "Not {if is_new { "added" } else { "saved" }}. {explain(refusal)}",
+        is_refusal: true,
+      )
     }
 
-    type_number(none)
-    report("Added tree {number} to the tally.")
+    if is_new { @typed_for_new = none }
+    report(if is_new { "Added tree {number} to the tally." } else { "Saved tree {number}." })
   }
 
   <form on.submit={record()}>
@@ -59,7 +85,15 @@ pub view TallyEntry() {
       </div>
       <small id="hint-tree-number">"From 1 to {max_number}"</small>
     </div>
-    <div class="buttons"><button class="primary">"Add to tally"</button></div>
+    // This takes the focus when "Cancel" goes.
+    <div class="buttons" tabindex="-1">
+      <button class="primary">
+        if @open is none { "Add to tally" } else { "Save tree" }
+      </button>
+      if @open is not none {
+        <button type="button" on.click={field_book.close_tree()}>"Cancel"</button>
+      }
+    </div>
     <p id="running-total"><RunningTotal/></p>
     <p id="tally-message" role="status" class.danger={@message?.is_refusal == true}>
       {@message?.text else ""}

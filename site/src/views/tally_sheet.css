@@ -11,3 +11,4 @@ dd.range b { color: var(--foreground); font-weight: 600 }
 .sheet { --row-background: var(--sheet) }
 .sheet :global(th) { background: var(--sheet) }
 .row-buttons { display: flex; gap: 0.5rem; justify-content: end }
+.trees :global(tr):has(.is-open) { --row-background: var(--muted) }

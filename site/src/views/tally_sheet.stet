@@ -52,6 +52,12 @@ action ask_to_clear() {
   }
 }
 
+fn open(number: Number) {
+  field_book.open_tree(number)
+  Window.focus("correcting")
+  Window.scroll_to("sight")
+}
+
 fn remove(number: Number) {
   field_book.remove_tree(number)
   toasts.show("Removed tree {number}.")
@@ -177,7 +183,8 @@ view TreeTable() {
 }
 
 view RowButtons(number: Number) {
-  <div class="row-buttons">
+  <div class="row-buttons" class.is-open={field_book.correction?.number == number}>
+    <button class="small" aria-label="Open tree {number}" on.click={open(number)}>"Open"</button>
     <button class="small ghost" aria-label="Remove tree {number}" on.click={remove(number)}>
       "Remove"
     </button>

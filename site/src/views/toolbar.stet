@@ -10,7 +10,7 @@ pub view Toolbar() {
       for example in Example.all {
         <button
           aria-pressed={example.sighting == field_book.survey.sighting}
-          on.click={field_book.change(field_book.survey.sighted(example.sighting))}
+          on.click={field_book.show_example(example)}
         >
           {example.label}
         </button>
