@@ -1,4 +1,5 @@
 // The tally: its totals, and the list of its trees.
+import browser
 import fields
 import extra/data_table
 import widgets/dialog
@@ -8,6 +9,7 @@ import ../rules/entries { Quantity }
 import ../rules/figures { cubic_meters, decimal, grouped, meters }
 import ../rules/stand { CutTree }
 import ../rules/tally { Number, Tree }
+import ../rules/tally_csv
 import ../rules/totals { Totals, pile_up }
 import ../tally_figures
 import ./answer { write_range }
@@ -52,6 +54,12 @@ action ask_to_clear() {
   }
 }
 
+fn download() {
+  // It's what the page shows, so there's nothing to download while the tally lags.
+  cut = tally_figures.cut else return
+  Files.download(File([tally_csv.write(cut)], "tally.csv"))
+}
+
 fn open(number: Number) {
   field_book.open_tree(number)
   Window.focus("correcting")
@@ -74,6 +82,7 @@ pub view TallySheet() {
         <PileTable/>
       </div>
       <div class="row">
+        <button disabled={tally_figures.cut is none} on.click={download()}>"Download CSV"</button>
         <button on.click={ask_to_clear()}>"Clear the tally"</button>
         <p id="tally-lag" class="muted" role="status">
           if tally_figures.cut is none { "Cutting the tally again…" }

@@ -6,6 +6,15 @@ import ../helpers {
 
 with test_tabs
 
+fn download_lines(tab: BrowserTab) -> List<Text> {
+  tab.click("Download CSV")
+  files = tab.downloads()
+  file = files.last() else panic("nothing was downloaded")
+  expect file.name == "tally.csv"
+  text = file.text()
+  text.lines().map(line => "{line}")
+}
+
 test "an empty tally says how to begin" {
   tab = open_tab("/")
   expect tab.texts(css("#running-total, #tally"))
@@ -52,6 +61,7 @@ test "the total's range is unsure if any tree's is, and names those trees" {
   expect helpers.totals(tab) == "2 | 9 | 5.163 m³ | Unsure"
   expect tab.texts(css("#trees td:nth-child(6)")) == ["2.363 to 2.962", "Unsure"]
   expect tab.is_visible("Unsure with 5.0° of error, since tree 2 has no range")
+  expect download_lines(tab)[2].ends_with(",2.468,,")
   add_tree(tab, steep_tree(1234))
   expect tab.is_visible("Unsure with 5.0° of error, since trees 2, 1234 have no range")
 }
@@ -72,6 +82,7 @@ test "500 trees are cut in the background, and no old figure shows meanwhile" {
     tab.press("enter")
   }
 
+  expect tab.is_disabled("Download CSV")
   expect is_lagging(tab) and helpers.totals(tab) == "500 | … | …"
   expect tab.texts(css("#running-total")) == ["Tally: 500 trees, being cut again…"]
   expect tree_rows(tab)[0] == "1 | 160 cm | … | … | … | …" and not tab.has_text(css("#tally"), "m³")
@@ -82,6 +93,7 @@ test "500 trees are cut in the background, and no old figure shows meanwhile" {
   expect pile_rows(tab)
     == ["2.50", "3.00", "3.70", "4.00", "4.10", "4.70"].map(it => "{it} m | 0 | 0.000 m³")
       + ["5.30 m | 1,000 | 382.500 m³", "6.00 m | 1,000 | 972.000 m³"]
+  expect download_lines(tab)[500].ends_with(",0,0,0,0,0,0,2,2,2.709,2.648,2.766")
   tab.click("Next page")
   expect tree_rows(tab)[0] == "26 | 160 cm | 27.52 m | 4 | 2.709 m³ | 2.648 to 2.766"
 }
@@ -113,4 +125,18 @@ test "clearing asks again if another tab has added a tree meanwhile" {
   expect tab.is_visible("That removes 4 trees.") and helpers.saved_trees(other).size == 4
   tab.click("Clear")
   expect helpers.saved_trees(other) == []
+}
+
+test "the download has a header and a row for each tree, and no totals" {
+  expect download_lines(open_with_the_three()) == [
+    "Tree,Distance (m),Distance taken,Angle to the top (deg),Angle to the base (deg),"
+      + "Girth (cm),Taper (cm/m),Crown (%),"
+      + "Minimum narrow end (cm),Trim on each log (cm),Error in each angle (deg),"
+      + "Height (cm),Stump (cm),Logs (cm),Trim (cm),Leftover top (cm),"
+      + "Logs of 4.10 m (count),Logs of 4.70 m (count),Logs of 5.30 m (count),"
+      + "Volume (m3),Volume low (m3),Volume high (m3)",
+    "1,24,on the level,41.9,-14,160,1.1,35,14,10,1,2752,30,2230,50,442,3,1,1,2.695,2.634,2.761",
+    "2,20,along the slope,50,8,120,1.1,35,14,10,1,2082,30,1590,30,432,0,0,3,1.148,1.105,1.170",
+    "7,15,on the level,30,-5,45,1.1,35,14,10,1,997,30,0,0,967,0,0,0,0.000,0.000,0.000",
+  ]
 }
