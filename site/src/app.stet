@@ -12,6 +12,7 @@ import ./views/scene { Scene }
 import ./views/tally_entry { CorrectionNotice }
 import ./views/tally_sheet { TallySheet }
 import ./views/toolbar { Toolbar }
+import ./views/unread { UnreadNotices }
 
 view Page() {
   <main on.keydown.escape={handles.abandon()}>
@@ -25,7 +26,7 @@ view Page() {
     <section aria-labelledby="sight">
       <h2 id="sight">"Sight the tree"</h2>
       <Readings/>
-      <div class="result"><CorrectionNotice/><Answer/><Scene/></div>
+      <div class="result"><UnreadNotices/><CorrectionNotice/><Answer/><Scene/></div>
     </section>
     <section aria-labelledby="cut">
       <h2 id="cut">"Cut it for the mill"</h2>

@@ -19,6 +19,9 @@ import ./rules/tally { Number, Tally, tree_of }
 const saved_as = "survey"
 const tally_saved_as = "tally"
 
+// A slot copies text that it couldn't read to this key, before it saves over it.
+const tally_kept_as = "tally.unread"
+
 // With no tree open, this is written just as a Survey is.
 data SavedSurvey { survey: Flat<Survey>, correction: Correction? }
 SavedSurvey is Json
@@ -29,6 +32,10 @@ live saved = storage.slot(saved_as, first_visit, on.outside_change: forget_edits
 
 // The tally is saved apart, so that a key or a move of a slider doesn't write it all out again.
 live saved_tally = storage.slot(tally_saved_as, Tally(), on.outside_change: forget_edits())
+
+live kept_tally = storage.slot(tally_kept_as, "", from_text: any_text)
+
+fn any_text(text: Str) -> Text? { text }
 
 var history = undo.History<Book>.new()
 
@@ -50,6 +57,9 @@ pub live is_stand_in = @saved.is_unreadable
   and (@saved.value == first_visit or (@opened_on_unread and not @saved.has_failed))
 
 pub live is_replacing_stand_in = @unread_before_edit is not none
+
+pub live has_unread_survey = @saved.is_unreadable
+pub live has_unread_tally = @saved_tally.is_unreadable or @kept_tally.found is not none
 
 live entered = if @is_stand_in { first_visit } else { @saved.value }
 
@@ -217,6 +227,22 @@ pub fn step_forward() {
   begin_step()
   var shown = copy @book
   if @history.redo(edit shown) { store(shown) }
+}
+
+pub fn unread_survey() -> Text? { Storage.get(:local, saved_as) }
+
+pub fn unread_tally() -> Text? {
+  if @saved_tally.is_unreadable { Storage.get(:local, tally_saved_as) } else { @kept_tally.found }
+}
+
+pub fn discard_unread_tally() {
+  begin_step()
+  if @saved_tally.is_unreadable {
+    // The slot wouldn't write a value that it has already.
+    _ = Storage.set(:local, tally_saved_as, json.encode(@tally.value))
+  } else {
+    _ = Storage.set(:local, tally_kept_as, none)
+  }
 }
 
 // Another tab has made a change, and going back to before that would erase its work.

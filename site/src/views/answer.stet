@@ -4,15 +4,8 @@ import ../rules/figures { cubic_meters, decimal, degrees, meters }
 import ../rules/sighting { Problem, Sighting }
 import ../rules/spread { Range }
 import ../rules/survey { Appraisal }
-import ./handles
 
 pub view Answer() {
-  // The notice waits for a drag to end, or the drawing would jump under the pointer.
-  if field_book.is_stand_in or (field_book.is_replacing_stand_in and handles.is_dragging) {
-    <p class="alert warning" role="alert">
-      "Your saved survey couldn't be read, so this is an example."
-    </p>
-  }
   <div class="answer">
     match field_book.outcome {
       :measured(appraisal) => <Figures appraisal={appraisal}/>

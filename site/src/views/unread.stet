@@ -1,0 +1,54 @@
+// The notices about saved text that can't be read, each of which offers that text.
+import browser
+import widgets/dialog
+import ../field_book
+import ./handles
+
+fn download(text: Text?, name: Str) {
+  if text is some(found) { Files.download(File([found], name)) }
+}
+
+action ask_to_discard() {
+  skip if running
+
+  agrees = await dialog.confirm(
+    "Discard the tally's unreadable text?",
+    detail: "Undo can't bring it back.",
+    accept: "Discard",
+    decline: "Keep",
+    is_destructive: true,
+  )
+
+  if agrees { field_book.discard_unread_tally() }
+}
+
+pub view UnreadNotices() {
+  // The notice waits for a drag to end, or the drawing would jump under the pointer.
+  live is_example =
+    field_book.is_stand_in or (field_book.is_replacing_stand_in and handles.is_dragging)
+
+  if @is_example or field_book.has_unread_survey {
+    <div class="alert warning" role="alert">
+      <p>
+        if @is_example {
+          "Your saved survey couldn't be read, so this is an example."
+          if not field_book.tally.trees.is_empty() { " The tally is cut for its mill and error." }
+        } else {
+          "Your saved survey couldn't be read. Your next edit saves the one that's shown."
+        }
+      </p>
+      <button on.click={download(field_book.unread_survey(), "unreadable-survey.txt")}>
+        "Download the survey's text"
+      </button>
+    </div>
+  }
+  if field_book.has_unread_tally {
+    <div class="alert warning" role="alert">
+      <p>"Your saved tally couldn't be read. Its text is kept until you discard it."</p>
+      <button on.click={download(field_book.unread_tally(), "unreadable-tally.txt")}>
+        "Download the tally's text"
+      </button>
+      <button class="ghost" on.click={ask_to_discard()}>"Discard it"</button>
+    </div>
+  }
+}

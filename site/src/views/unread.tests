@@ -1,0 +1,80 @@
+import test_tabs { BrowserTab, css, open_blank_tab, open_tab, role }
+import ../helpers { open_with_trees, saved_trees, three_trees }
+
+with test_tabs
+
+fn has_notice(tab: BrowserTab, part: Str) -> Bool {
+  tab.has_text(css("main"), "Your saved {part} couldn't be read")
+}
+
+fn offered_text(tab: BrowserTab, part: Str) -> Text? {
+  tab.click("Download the {part}'s text")
+  tab.downloads().last()?.text()
+}
+
+const saved_before_tallies = `{"sighting":{"distance":2000,"tape":"level","base":-140,"top":419},`
+  + `"trunk":{"girth":1600,"taper":110,"crown":35},`
+  + `"mill":{"lengths":[410,470,530],"minimum":140,"trim":10,"stump":30},"error":10}`
+
+test "an older survey opens with an empty tally, and a damaged tally gets a notice" {
+  tab = open_blank_tab()
+  tab.store(:local, "survey", saved_before_tallies)
+  tab.visit("/")
+  expect tab.texts(css("#height, #volume")) == ["22.93 m", "2.434 m³"]
+  expect tab.is_visible("The tally is empty.") and tab.count(role(:alert)) == 0
+
+  tab.click("Add to tally")
+  tab.store(:local, "tally", "garbage")
+  tab.reload()
+  expect has_notice(tab, "tally") and offered_text(tab, "tally") == "garbage"
+  expect not has_notice(tab, "survey") and tab.value("Distance") == "20"
+}
+
+test "a damaged tally's text is on offer until it's discarded, even once she begins another" {
+  text = each("garbage", "")
+  tab = open_blank_tab()
+  tab.store(:local, "tally", text)
+  tab.visit("/")
+  added = each(0, 2)
+  for _ in 0..added { tab.click("Add to tally") }
+  expect offered_text(tab, "tally") == text
+  tab.click("Discard it")
+  tab.click("Keep")
+  tab.reload()
+  expect offered_text(tab, "tally") == text
+
+  tab.click("Discard it")
+  tab.click("Discard")
+  expect not has_notice(tab, "tally")
+  tab.reload()
+  expect not has_notice(tab, "tally") and saved_trees(tab).size == added
+}
+
+test "a damaged survey's text is on offer too, and the tally is kept" {
+  tab = open_with_trees(three_trees())
+  tab.store(:local, "survey", "garbage")
+  tab.reload()
+  expect tab.has_text(role(:alert), "The tally is cut for its mill and error.")
+  expect tab.texts(css("#total-volume")) == ["3.843 m³"]
+  tab.click("Remove tree 7")
+  tab.click("Undo")
+  expect offered_text(tab, "survey") == "garbage"
+}
+
+test "text that's damaged while the page is open gets a notice, and what's shown is kept" {
+  tab = open_with_trees(three_trees())
+  tab.click("Too close")
+  for part in ["survey", "tally"] { tab.store(:local, part, "no {part}") }
+  for part in ["survey", "tally"] { expect offered_text(tab, part) == "no {part}" }
+  tab.click("Add to tally")
+  expect tab.value("Distance") == "7" and saved_trees(tab).size == 4
+}
+
+test "a tree that was open when the tally was damaged can be saved into a new one" {
+  tab = open_with_trees(three_trees())
+  tab.click("Open tree 2")
+  tab.store(:local, "tally", "garbage")
+  tab.reload()
+  tab.click("Save tree")
+  expect saved_trees(tab) == [three_trees()[1]] and tab.value("Distance") == "24"
+}
