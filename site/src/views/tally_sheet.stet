@@ -170,7 +170,7 @@ const tree_columns: List<data_table.Column> = [
   data_table.column("height", "Height", sortable: false, numeric: true),
   data_table.column("logs", "Logs", sortable: false, numeric: true),
   data_table.column("volume", "Volume", sortable: false, numeric: true),
-  data_table.column("range", "Range", sortable: false, numeric: true),
+  data_table.column("range", "Range (m³)", sortable: false, numeric: true),
   data_table.actions_column("Actions", width: 170),
 ]
 
@@ -182,7 +182,10 @@ view TreeTable() {
   <data_table.Table table={@table} id="trees" label="Tallied trees" class="sheet trees">
     view cell(row, field) {
       match field {
-        "number" => "{row.number}"
+        "number" => {
+          // A phone's cards have no header.
+          <span class="narrow-only">"Tree "</span> "{row.number}"
+        }
         "actions" => <RowButtons number={row.number}/>
         else => "{@table.cell_text(row, field)}"
       }

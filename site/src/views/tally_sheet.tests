@@ -1,3 +1,4 @@
+import json
 import test_tabs { BrowserTab, css, open_blank_tab, open_tab, wait }
 import ../helpers {
   add_tree, first_tree_times, open_with_the_three, open_with_trees, pile_rows, steep_tree,
@@ -85,7 +86,8 @@ test "500 trees are cut in the background, and no old figure shows meanwhile" {
   expect tab.is_disabled("Download CSV")
   expect is_lagging(tab) and helpers.totals(tab) == "500 | … | …"
   expect tab.texts(css("#running-total")) == ["Tally: 500 trees, being cut again…"]
-  expect tree_rows(tab)[0] == "1 | 160 cm | … | … | … | …" and not tab.has_text(css("#tally"), "m³")
+  expect tree_rows(tab)[0] == "1 | 160 cm | … | … | … | …"
+    and not tab.has_text(css("#tally"), " m³")
 
   wait(1s)
   expect not is_lagging(tab)
@@ -139,4 +141,21 @@ test "the download has a header and a row for each tree, and no totals" {
     "2,20,along the slope,50,8,120,1.1,35,14,10,1,2082,30,1590,30,432,0,0,3,1.148,1.105,1.170",
     "7,15,on the level,30,-5,45,1.1,35,14,10,1,997,30,0,0,967,0,0,0,0.000,0.000,0.000",
   ]
+}
+
+test "a full tally fits a touch screen of any usual width, with a tree open" {
+  set_time_limit(240s)
+  tab = open_blank_tab()
+  tab.add_touch_screen()
+  tab.store(:local, "tally", json.fill(`{"trees":?}`, first_tree_times(500)))
+  tab.store(:local, "tally.unread", "garbage")
+  tab.visit("/")
+  expect test_tabs.becomes_true(60s, () => not is_lagging(tab))
+  tab.click("Open tree 2")
+  for width in [320, 390, 650, 768] {
+    tab.resize(width, 740)
+    for part in ["html", "#tally", "#tally dl", "#piles", "#trees"] {
+      expect not tab.overflows_horizontally(css(part))
+    }
+  }
 }

@@ -1,0 +1,81 @@
+import csv
+import random
+import test_tabs { BrowserTab, css, wait }
+import ./helpers { open_with_trees, saved_trees, steep_tree, three_trees }
+import ./rules/figures
+
+with test_tabs
+
+// Reads back a figure such as "1,347.500 m³" as a count of its last decimal place.
+fn number(text: Str, places: Int) -> Int {
+  figures.read_decimal(text.cut(' ').0.replace(",", ""), places) else panic("{text}")
+}
+
+fn numbers(tab: BrowserTab, selector: Str, places: Int) -> List<Int> {
+  tab.texts(css(selector)).map(text => number(text, places))
+}
+
+fn expect_sums_agree(tab: BrowserTab) {
+  (logs, volumes) =
+    (numbers(tab, "#trees td:nth-child(4)", 0), numbers(tab, "#trees td:nth-child(5)", 3))
+  piles = numbers(tab, "#piles td:nth-child(2)", 0)
+  expect numbers(tab, "#total-logs", 0) == [logs.sum()] and piles.sum() == logs.sum()
+  expect numbers(tab, "#total-volume", 3) == [volumes.sum()]
+  expect numbers(tab, "#piles td:nth-child(3)", 3).sum() == volumes.sum()
+
+  tab.click("Download CSV")
+  file = csv.rows(tab.downloads().last()?.text() else "", ',')
+  (rows, first_count) = (file[1..], 16)
+  expect rows.map(row => number(row[first_count + piles.size], 3)) == volumes
+  for i, pile in piles {
+    expect rows.sum(row => number(row[first_count + i], 0)) == pile
+  }
+}
+
+fn expect_as_if_alone(tab: BrowserTab, index: Int) {
+  row = tab.texts(css("#trees td:nth-child(-n + 6)")).chunks(6).list()[index].map(cell => "{cell}")
+  if tab.is_visible("Cancel") { tab.click("Cancel") }
+  tab.click("Open tree {row[0]}")
+  expect tab.texts(css("#height, #volume, #volume + .doubt b, #log-count"))
+    == [row[2], row[4], row[5], row[3]]
+}
+
+// None of these may change a tallied tree.
+fn meddle(tab: BrowserTab, edit dice: random.Rng) {
+  match dice.below(10) {
+    0 => tab.type("Minimum narrow end", "{5 + dice.below(30)}")
+    1 => tab.type("Error in each angle", "{1 + dice.below(5)}")
+    2 => tab.type("Trim on each log", "{dice.below(30)}")
+    3 => tab.type("Stump height", "{dice.below(100)}")
+    4 => {
+      tab.type("Log lengths", figures.decimal(200 + dice.below(500), 2))
+      tab.focus("Crown")
+    }
+    5 => tab.type("Girth at chest height", "{50 + dice.below(200)}")
+    6 => tab.click("Too close")
+    7 => if tab.is_enabled("Start over") { tab.click("Start over") }
+    8 => tab.click("Open tree 2")
+    else => tab.reload()
+  }
+}
+
+test "whatever else she does, the trees stay, each is as if alone, and the sums agree" {
+  set_time_limit(480s)
+
+  // Three trees are cut at once, and five in the background.
+  trees = three_trees() + [steep_tree(8), steep_tree(9)][..each(0, 2)]
+  tab = open_with_trees(trees)
+  var dice = random.new(6)
+  for _ in 0..15 {
+    for _ in 0..3 { meddle(tab, edit dice) }
+    wait(2s)
+    expect saved_trees(tab) == trees
+    expect_sums_agree(tab)
+    expect_as_if_alone(tab, dice.below(trees.size))
+  }
+}
+
+test "a page with a tally survives random use" {
+  set_time_limit(240s)
+  open_with_trees(three_trees() + [steep_tree(9999)]).run_random_steps(150)
+}
