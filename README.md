@@ -9,7 +9,7 @@ A forestry calculator that runs in the browser. It turns two sighting angles, a 
 
 The survey is saved in the browser as it's typed, and so is the tally. An edit can be undone until the page is reloaded, or another tab changes either.
 
-If the saved survey can't be read, the page shows the first example under a notice that says so. The notice and the saved text both stay until her first edit. One that's refused, called off or changes nothing doesn't count. The tally is saved apart, so damage to one leaves the other. If the tally can't be read, she can begin another, and its notice and text stay until she discards them. Each notice offers its text as a download.
+If the saved survey can't be read, the page shows the first example under a notice that says so. The notice and the saved text both stay until her first edit. One that's refused, called off or changes nothing doesn't count, and nor does adding or removing a tree, but opening one does. The tally is saved apart, so damage to one leaves the other. If the tally can't be read, she can begin another, and its notice and text stay until she discards them. Each notice offers its text as a download.
 
     stet run --watch    # serves it at http://127.0.0.1:8080 (needs Node 22.15 or later)
     stet prove          # proves the claims
@@ -21,7 +21,8 @@ It's written in Stet, whose pages are experimental. It has been tried only in Ch
 ## Limits
 
 - **The keyboard doesn't move the surveyor.** Every entry can be typed.
-- **Undo doesn't outlast a reload.** After "Start over" or an example, and then a reload, what she had entered is gone.
+- **Undo doesn't outlast a reload.** After "Start over" or an example, and then a reload, what she had entered is gone. So is a tree that was removed or cleared.
+- **Two tabs have to take turns.** If both change the tally within a few milliseconds, the browser may lose one of the changes.
 
 ## The rules, and what's proved
 
@@ -38,8 +39,18 @@ These are proved for every survey that the page accepts, of the functions that t
 - **Each end of a range can really happen,** unless the page says "at worst". For the height and the volume, some angles within the error give it, and for the logs, some height within the range does. A range is given just when all the angles within the error make a tree.
 - **The full search gives an exact range of logs for any mill,** if the height's range is at most 10 m wide and ends by 60 m. That the page runs that search and shows its answer is only tested.
 
-The rest is only tested: the advice on where to stand, dragging, the reading of typed numbers, saving and Undo, and all that the page draws. No proof covers the handing of the survey to those functions, or of their answers to the screen. Page tests read the figures and drawings back, compare them with answers that were worked out separately, and check the sum, the minimum and the ranges on generated surveys. These three must always hold too, and are tested on generated cases:
+These are proved of the tally, in `Stand.cut`, `totals_of`, `Tally` and `Book`:
 
+- **A tallied tree has the cut and the range of volume that it would have alone,** with the mill and the error that are asked for, even where its earlier figures are used again.
+- **The total logs and volume are the sums of the trees' figures, and also of the lengths'.** The total's range is the sum of the lows to the sum of the highs. There's none just when some tree has none, and just those trees are named.
+- **No number is used twice, the trees are in order, and there are at most 500.** The number that's offered for a new tree is free. Which free one it is, is only tested.
+- **Adding, saving or removing a tree changes no other.** Opening, canceling, an example and "Start over" change none, and "Start over" keeps the mill and the error while there are trees.
+
+The rest is only tested: the download, the advice on where to stand, dragging, the reading of typed numbers, saving and Undo, and all that the page draws. No proof covers the handing of the survey to those functions, or of their answers to the screen. Page tests read the figures and drawings back, compare them with answers that were worked out separately, and check the sum, the minimum and the ranges on generated surveys. These must always hold too, and are tested on generated cases:
+
+- **The tally's totals are the sums of the figures shown,** by tree and by length, and the download agrees with them.
+- **A tallied tree shows just the figures that the page gives for it alone,** with the present mill and error.
+- **A tallied tree's entries change or go only when she saves it, removes it, clears the tally, undoes or redoes.**
 - **Once she has left the field of lengths, it shows just the lengths that are cut,** and a reload keeps them.
 - **No example is shown in place of her saved survey without a notice.**
 - **Every figure in the drawing of the tree can be read,** on a phone or a wide screen. None covers other words, a ring or the surveyor, or is cut off.
@@ -75,10 +86,11 @@ A number's limits are checked at run time, when it's typed and when a saved surv
 
 | In site/src | |
 |-|-|
-| rules/ | The forestry and its claims, with no vars or views. Start at survey.stet, and at spread.stet for the ranges |
+| rules/ | The forestry and its claims, with no vars or views. Start at survey.stet, at spread.stet for the ranges, and at book.stet and stand.stet for the tally |
 | rules/proofs/ | The longer lemmas |
 | drawing/ | The drawings' geometry, where the figures go, and what a drag does |
-| field_book.stet | The saved survey, the edit in progress and Undo |
+| field_book.stet | The saved survey and tally, the edit in progress and Undo |
+| tally_figures.stet | The tally's figures, cut in the background if more than three trees need it |
 | views/ | The page's parts, each beside its styles and tests |
 
-The page uses Stet's look, data table, MultiSelect, toasts, icons and undo. MultiSelect's own custom entries are left off, since they would split "4,5" into two lengths, and what's typed is offered as an option instead. The nine cases are a list of small drawings and not a data table, since their place in the grid is what matters.
+The page uses Stet's look, data table, MultiSelect, dialog, toasts, icons and undo. MultiSelect's own custom entries are left off, since they would split "4,5" into two lengths, and what's typed is offered as an option instead. The nine cases are a list of small drawings and not a data table, since their place in the grid is what matters.
