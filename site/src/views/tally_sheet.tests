@@ -154,7 +154,7 @@ test "a full tally fits a touch screen of any usual width, with a tree open" {
   tab.click("Open tree 2")
   for width in [320, 390, 650, 768] {
     tab.resize(width, 740)
-    for part in ["html", "#tally", "#tally dl", "#piles", "#trees"] {
+    for part in ["html", "section.full", "#tally dl", "#piles", "#trees"] {
       expect not tab.overflows_horizontally(css(part))
     }
   }
