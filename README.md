@@ -2,7 +2,7 @@
 
 A forestry calculator that runs in the browser. It turns two sighting angles, a distance and a girth into a tree's height and the whole logs in it, and shows what a degree of error would change.
 
-1. **Sight the tree.** Enter the distance, the angles to the top and the base (minus is below eye level), the girth at 1.3 m and the taper. Or drag the surveyor, the top or the base in the drawing. A swipe from anywhere else in it scrolls the page.
+1. **Sight the tree.** Enter the distance, the angles to the top and the base (minus is below eye level), the girth at 1.3 m, the taper and any rot at the foot. Or drag the surveyor, the top or the base in the drawing. A swipe from anywhere else in it scrolls the page.
 2. **Cut it for the mill.** Give the mill's lengths, its minimum narrow end, the trim and the stump. The page finds the cut that yields the most wood.
 3. **Doubt the angles.** The stem is cut again with each angle higher and lower, and a chart shows where to stand so that an error matters least.
 4. **Tally the stand.** "Add to tally" records the tree under a number. The tally lists up to 500 trees, cuts them all for the present mill and error, and totals them by tree and by length. A tree can be opened and corrected, or removed, and the whole tally downloaded as tally.csv.
@@ -62,7 +62,7 @@ A number's limits are checked at run time, when it's typed and when a saved surv
 - **The distance** can be on the level, or along the line of sight to the base. The tree is taken to stand upright.
 - **The taper** is the diameter lost in each meter. In the crown, which is an editable share of the height, the stem narrows to a point. Without that, a slender stem would end in a thick log at its very tip. A crown of 0 gives the plain taper all the way up.
 - **Trim** is cut from each log's wide end, so the narrow end that's judged is the one that the saw leaves. It isn't counted as usable.
-- **Diameters and volumes are rounded down.** Nothing is taken off for bark, sweep or rot.
+- **Diameters and volumes are rounded down.** Nothing is taken off for bark or sweep, or for any rot but that at the foot.
 - **The error** is 1° unless it's changed. The nine cases show each angle higher, as read or lower by that much. The ranges also cover every smaller error, so they can be wider than the nine cases. If any such error makes no tree, no range is given.
 - **The chart of where to stand** takes her eye to be 1.6 m above the ground, and the slope to run evenly from her feet to the base. It goes by the nine cases alone, which can put it about 1% low at 5° of error.
 - **The range of logs** takes a fresh cut for each centimeter of height, since the count can change and change back. Where that would take over about 50 ms, as it may with five lengths or more, the page first gives a wider range that's sure to hold, and says "at worst". Once the edits pause, a full search in the background replaces it, usually within a second. "At worst" stays if even that would take more than several seconds.
@@ -70,6 +70,20 @@ A number's limits are checked at run time, when it's typed and when a saved surv
 - **A typed log length** is added by Enter or by leaving the field, as one step of Undo, and never before. Leaving always empties the text, with a message if the length is refused or would be a ninth. Escape empties it and adds nothing. Removing a length by its ×, or looking at another window, isn't leaving the field.
 - **A tree** has to be over 1.3 m and at most 150 m tall, and a mill has up to eight lengths. Each field says what it takes if an entry is refused.
 - **The three usual tapers** are only starting points, and aren't figures for any species.
+
+## Rot at the foot
+
+- **The rot** is how far up from the ground the wood is bad, from 0 to 10 m. Where it's higher than the mill's stump, it's all counted as stump, and the cut begins above it with the first log's trim. "Stump height" keeps what was typed. The nine cases and the ranges use the same rot.
+- **Rot that reaches past the top** is accepted, and makes the whole tree stump. The stump is then the tree's height, so that the parts still add up.
+- **If there are no logs,** and the rot is higher than the mill's stump, the reason names the rot, whether the stem above it is too short or too thin. A mill with no lengths is still told to add one.
+- **The rot belongs to its tree.** "Add to tally" sets the field back to 0 in the same step of Undo, unless the tree is refused. "Save tree" and "Cancel" bring back the rot that she had entered before "Open", as they do her other entries. "Start over" sets it to 0, and an example leaves it alone.
+- **A survey or a tally that was saved without it** opens with no rot.
+
+These must always hold:
+
+- **No log that's counted has any wood from below the top of the rot.**
+- **Rot that's no higher than the mill's stump changes no answer.**
+- **One tree's rot never changes another tree's figures.**
 
 ## The tally's rules
 
