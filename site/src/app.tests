@@ -213,7 +213,8 @@ fn expect_rules_kept(survey: Survey) {
   expect numbers(tab, "#log-count", 0) == [Int(plan.logs.size)]
   parts = numbers(tab, "#account dd", 0)
   expect parts[..4].sum() == height and parts[4] == height
-  expect parts[0] == survey.mill.stump and parts[2] == plan.logs.size * survey.mill.trim
+  expect parts[0] == min(max(Int(survey.mill.stump), survey.trunk.rot), height)
+  expect parts[2] == plan.logs.size * survey.mill.trim
 
   // The table shows 25 logs at a time.
   lengths = numbers(tab, "td:nth-child(2)", 2)

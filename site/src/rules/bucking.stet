@@ -34,6 +34,11 @@ pub fn Plan.log_length(self) -> Int {
 // The usable volume, in liters.
 pub fn Plan.volume(self) -> Int { @logs.sum(log => Int(log.volume)) }
 
+// Rot that's higher than the mill's stump is all counted as stump, even if that's the whole tree.
+pub fn stump_of(tree: Stem, mill: Mill) -> Size {
+  min(max(Int(mill.stump), tree.trunk.rot), tree.height)
+}
+
 // The log that a cut at `at` would begin, if the mill would take it.
 fn log_above(tree: Stem, mill: Mill, at: Size, length: Length) -> Log? {
   from = at + mill.trim
@@ -99,10 +104,10 @@ spec fn is_closed(tree: Stem, mill: Mill, places: [Bool]) -> Bool {
 
 // Marks the heights where a cut could fall. They're usually few, and the search skips the rest.
 fn cut_places(tree: Stem, mill: Mill) -> List<Bool> {
-  claim is_closed(tree, mill, result) and result[mill.stump]
+  claim is_closed(tree, mill, result) and result[stump_of(tree, mill)]
 
   var places = List.filled(tree.height + 1, false)
-  places[mill.stump] = true
+  places[stump_of(tree, mill)] = true
   for at in 0..tree.height + 1 {
     if not places[at] { continue }
     for length in mill.lengths {
@@ -190,19 +195,21 @@ spec fn is_true_log(tree: Stem, mill: Mill, log: Log) -> Bool {
 }
 
 // Where the saw is once the first `count` logs are off.
-spec fn cut_after(mill: Mill, logs: [Log], count: Int) -> Int {
-  if count == 0 { mill.stump } else { logs[count - 1].to() }
+spec fn cut_after(stump: Int, logs: [Log], count: Int) -> Int {
+  if count == 0 { stump } else { logs[count - 1].to() }
 }
 
-// Whether the plan cuts this stem, with this mill's stump, trim, lengths and minimum.
+// Whether the plan cuts this stem above its stump, with this mill's trim, lengths and minimum.
 pub spec fn is_cut_to_order(tree: Stem, mill: Mill, plan: Plan) -> Bool {
   // No wood is sold twice, since each log begins one trim above the one before.
-  end_to_end = every i, log in plan.logs { log.from == cut_after(mill, plan.logs, i) + mill.trim }
+  end_to_end = every i, log in plan.logs {
+    log.from == cut_after(plan.stump, plan.logs, i) + mill.trim
+  }
 
   plan.height == tree.height
-    and plan.stump == mill.stump
+    and plan.stump == stump_of(tree, mill)
     and plan.trim == plan.logs.size * mill.trim
-    and plan.top == tree.height - cut_after(mill, plan.logs, plan.logs.size)
+    and plan.top == tree.height - cut_after(plan.stump, plan.logs, plan.logs.size)
     and end_to_end
     and every log in plan.logs { is_true_log(tree, mill, log) }
 }
@@ -218,35 +225,36 @@ pub fn best_plan(tree: Stem, mill: Mill) -> Plan {
   claim is_cut_to_order(tree, mill, result)
 
   // No other choice or order of lengths yields more.
-  claim every lengths: List<Length> { yield_of(tree, mill, mill.stump, lengths) <= result.volume() }
+  claim every lengths: List<Length> {
+    yield_of(tree, mill, result.stump, lengths) <= result.volume()
+  }
 
   // No log is left in the top, not even one too small to add a liter.
   claim every length in mill.lengths {
     not can_end_at(tree, mill, tree.height - result.top + mill.trim + length)
   }
 
+  stump = stump_of(tree, mill)
   places = cut_places(tree, mill)
   yields = best_yields(tree, mill, places)
-  var logs = List<Log>(), at: Size = mill.stump
+  var logs = List<Log>(), at: Size = stump
   loop {
-    invariant at <= tree.height and places[at] and at == cut_after(mill, logs, logs.size)
-    invariant at == mill.stump + logs.sum(log => log.length) + logs.size * mill.trim
-    invariant logs.sum(log => Int(log.volume)) + yields[at] == yields[mill.stump]
+    invariant at <= tree.height and places[at] and at == cut_after(stump, logs, logs.size)
+    invariant at == stump + logs.sum(log => log.length) + logs.size * mill.trim
+    invariant logs.sum(log => Int(log.volume)) + yields[at] == yields[stump]
 
     // The logs so far lie end to end.
-    invariant every i, log in logs { log.from == cut_after(mill, logs, i) + mill.trim }
+    invariant every i, log in logs { log.from == cut_after(stump, logs, i) + mill.trim }
 
     log = best_log(tree, mill, yields, at) else break
     logs.push(log)
     at = log.to()
   }
 
-  prove every lengths: List<Length> {
-    yield_of(tree, mill, mill.stump, lengths) <= yields[mill.stump]
-  } by {
-    no_cut_beats_the_table(tree, mill, places, yields, mill.stump, lengths)
+  prove every lengths: List<Length> { yield_of(tree, mill, stump, lengths) <= yields[stump] } by {
+    no_cut_beats_the_table(tree, mill, places, yields, stump, lengths)
   }
 
   trim = logs.size * mill.trim
-  Plan { height: tree.height, stump: mill.stump, logs, trim, top: tree.height - at }
+  Plan { height: tree.height, stump, logs, trim, top: tree.height - at }
 }

@@ -46,6 +46,23 @@ test "a mill with no lengths gets no logs" {
   expect (plan.volume(), plan.trim, plan.top) == (0, 0, 1980)
 }
 
+fn with_rot(tree: Stem, rot: stem.Rot) -> Stem {
+  Stem { ..tree, trunk: Trunk { ..tree.trunk, rot } }
+}
+
+test "the cut begins above the rot or the mill's stump, whichever is higher" {
+  mill = Mill { lengths: [500], minimum: 300, trim: 10, stump: 20 }
+  (rot, stump) = each((19, 20), (20, 20), (21, 21), (250, 250))
+  plan = best_plan(with_rot(stem_of(2000, 100), rot), mill)
+  expect plan.stump == stump and plan.logs[0].from == stump + 10
+}
+
+test "rot that reaches the top, or past it, makes the whole tree stump" {
+  mill = Mill { lengths: [100], minimum: 100, trim: 0, stump: 20 }
+  plan = best_plan(with_rot(stem_of(997, 100), each(997, 998, 1000)), mill)
+  expect (plan.stump, plan.log_length(), plan.trim, plan.top) == (997, 0, 0, 0)
+}
+
 // This tries every order of lengths, one after another.
 fn most_by_search(tree: Stem, mill: Mill, at: Int) -> Int {
   var most = 0
@@ -74,8 +91,11 @@ test "the plan yields as much as trying every cut" (
   minimum: u8,
   trim: mill.Trim,
   stump: mill.Stump,
+  rot: stem.Rot,
 ) {
   tree = Stem { height, trunk: Trunk { girth, taper, crown } }
   order = Mill { lengths: [a, b, c], minimum: 10 + Int(minimum), trim, stump }
   expect best_plan(tree, order).volume() == most_by_search(tree, order, stump)
+  expect best_plan(with_rot(tree, rot), order).volume()
+    == most_by_search(tree, order, if rot > stump { rot } else { stump })
 }

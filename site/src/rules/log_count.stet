@@ -2,7 +2,7 @@
 //
 // A taller tree may be best cut into fewer, longer logs, so the count goes down as well as up, and
 // the ends of the range say little about the heights between.
-import ./bucking { Plan, best_plan, can_end_at }
+import ./bucking { Plan, best_plan, can_end_at, stump_of }
 import ./mill { Mill }
 import ./sighting { Height }
 import ./stem { Stem, Trunk, microns_per_mm }
@@ -52,7 +52,7 @@ fn bounds(tree: Stem, mill: Mill) -> (Int, Int) {
 
   shortest = mill.trim + (mill.lengths.min() else return (0, 0))
   longest = mill.trim + (mill.lengths.max() else return (0, 0))
-  room = first_unusable(tree, mill) - 1 - mill.stump
+  room = first_unusable(tree, mill) - 1 - stump_of(tree, mill)
   proof fills_the_room(tree, mill, shortest, longest, room)
   if room < shortest { return (0, 0) }
   ((room - shortest) / longest + 1, room / shortest)

@@ -29,6 +29,12 @@ test "one length, or none, needs no cutting to be exact" {
     == LogCount { fewest: 0, most: 0, is_exact: true }
 }
 
+test "the rot may be above the top of the shortest tree, and below that of the tallest" {
+  rotten = Trunk { ..post, rot: 1000 }
+  expect count_between(rotten, short_and_long, 900, 1300, may_cut: each(false, true))
+    == LogCount { fewest: 0, most: 1, is_exact: true }
+}
+
 type SawLog = Int where 250 <= it <= 600
 type Ordinary = Int where 800 <= it <= 2600
 type Extra = Int where 0 <= it <= 150
@@ -42,8 +48,9 @@ test "the range agrees with cutting the stem at every height" (
   a: SawLog,
   b: SawLog,
   trim: mill.Trim,
+  rot: stem.Rot?,
 ) {
-  trunk = Trunk { girth, taper, crown }
+  trunk = Trunk { girth, taper, crown, rot: rot else 0 }
   order = Mill { lengths: [a, b], minimum: 140, trim, stump: 30 }
   counts =
     List.filled_by(extra + 1, i => Int(best_plan(Stem { height: low + i, trunk }, order).logs.size))

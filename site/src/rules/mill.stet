@@ -9,7 +9,7 @@ pub const max_trim = 50
 pub const min_narrow_end = 10
 pub const max_narrow_end = 1500
 
-// These three are in centimeters. A stump stops at chest height, so every tree is taller than it.
+// These three are in centimeters. The mill's stump stops at chest height, so every tree is taller.
 pub type Length = Int where min_length <= it <= max_length
 pub type Trim = Int where 0 <= it <= max_trim
 pub type Stump = Int where 0 <= it <= chest_height

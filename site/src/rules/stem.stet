@@ -12,6 +12,7 @@ pub const min_girth = 100
 pub const max_girth = 15_000
 pub const max_taper = 1000
 pub const max_crown = 90
+pub const max_rot = 1000
 pub const microns_per_mm = 1000
 
 // A girth is in millimeters.
@@ -23,10 +24,13 @@ pub type Taper = Int where 0 <= it <= max_taper
 // The crown is a percentage of the height. A tree with a broken top has 0.
 pub type Crown = Int where 0 <= it <= max_crown
 
+// How far up from the ground the wood is bad, in centimeters. It doesn't change the stem's shape.
+pub type Rot = Int where 0 <= it <= max_rot
+
 // A diameter is in micrometers, which makes every taper exact.
 pub type Diameter = Int where 0 <= it <= 5_000_000
 
-pub data Trunk { girth: Girth, taper: Taper, crown: Crown }
+pub data Trunk { girth: Girth, taper: Taper, crown: Crown, rot: Rot = 0 }
 pub Trunk is Json
 
 pub data Stem { height: Height, trunk: Trunk }

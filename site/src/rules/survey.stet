@@ -50,11 +50,16 @@ pub fn Survey.appraise(self) -> Outcome {
       and found.plan.height == @sighting.span()
   }
 
+  // The stump is the mill's or the rot, whichever is higher, and is no more than the whole tree.
+  claim if result is :measured(found) {
+    found.plan.stump == min(max(Int(@mill.stump), @trunk.rot), @sighting.span())
+  }
+
   // The cut is to this survey's own order, and no other choice or order of lengths yields more.
   claim if result is :measured(found) { is_cut_to_order(found.tree, @mill, found.plan) }
   claim if result is :measured(found) {
     every lengths: List<Length> {
-      yield_of(found.tree, @mill, @mill.stump, lengths) <= found.plan.volume()
+      yield_of(found.tree, @mill, found.plan.stump, lengths) <= found.plan.volume()
     }
   }
 

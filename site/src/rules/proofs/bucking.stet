@@ -5,7 +5,7 @@ part of bucking
 pub proof fn volume_is_what_is_cut(tree: Stem, mill: Mill) {
   spec plan = best_plan(tree, mill)
   spec lengths = plan.logs.map(log => log.length)
-  claim plan.volume() == yield_of(tree, mill, mill.stump, lengths)
+  claim plan.volume() == yield_of(tree, mill, plan.stump, lengths)
 
   same_cut_yields_no_less(tree, tree, mill, plan.logs, lengths, 0)
 }
@@ -32,11 +32,11 @@ proof fn same_cut_yields_no_less(
   require every i, log in logs {
     is_true_log(short, mill, log)
       and log.length == lengths[i]
-      and log.from == cut_after(mill, logs, i) + mill.trim
+      and log.from == cut_after(stump_of(short, mill), logs, i) + mill.trim
   }
 
   claim logs[done..].sum(log => Int(log.volume))
-    <= yield_of(tall, mill, cut_after(mill, logs, done), lengths[done..])
+    <= yield_of(tall, mill, cut_after(stump_of(short, mill), logs, done), lengths[done..])
   decreases logs.size - done
 
   log = logs.get(done) else return

@@ -5,7 +5,9 @@ part of log_count
 proof fn fills_the_room(tree: Stem, mill: Mill, shortest: Int, longest: Int, room: Int) {
   require mill.lengths.has(shortest - mill.trim)
   require every length in mill.lengths { shortest <= mill.trim + length <= longest }
-  require every to: Size { can_end_at(tree, mill, to) == (to <= mill.stump + room) }
+  require every to: Size {
+    can_end_at(tree, mill, to) == (to <= stump_of(tree, mill) + room)
+  }
 
   spec plan = best_plan(tree, mill)
   spec count = plan.logs.size
