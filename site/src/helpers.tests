@@ -89,3 +89,10 @@ pub fn tree_rows(tab: BrowserTab) -> List<Text> {
 pub fn pile_rows(tab: BrowserTab) -> List<Text> {
   tab.texts(css("#piles td")).chunks(3).list().map(row => row.join(" | "))
 }
+
+pub fn enter_rot(tab: BrowserTab, typed: Str) {
+  tab.type("Rot at the foot", typed)
+  tab.press("enter")
+}
+
+pub fn rot(tab: BrowserTab) -> Text { tab.value("Rot at the foot") }

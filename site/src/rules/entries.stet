@@ -12,6 +12,7 @@ pub table Quantity | unit: Str | places: Int | low: Int              | high: Int
   girth            | "cm"      | 1           | stem.min_girth        | stem.max_girth
   taper            | "cm/m"    | 2           | 0                     | stem.max_taper
   crown            | "%"       | 0           | 0                     | stem.max_crown
+  rot              | "m"       | 2           | 0                     | stem.max_rot
   length           | "m"       | 2           | mill.min_length       | mill.max_length
   minimum          | "cm"      | 1           | mill.min_narrow_end   | mill.max_narrow_end
   trim             | "cm"      | 0           | 0                     | mill.max_trim
@@ -43,6 +44,7 @@ pub table Entry | label: Str              | quantity: Quantity {
   girth         | "Girth at chest height" | :girth
   taper         | "Taper"                 | :taper
   crown         | "Crown"                 | :crown
+  rot           | "Rot at the foot"       | :rot
   minimum       | "Minimum narrow end"    | :minimum
   trim          | "Trim on each log"      | :trim
   stump         | "Stump height"          | :stump
@@ -57,6 +59,7 @@ pub fn Entry.get(self, survey: Survey) -> Int {
     :girth => survey.trunk.girth
     :taper => survey.trunk.taper
     :crown => survey.trunk.crown
+    :rot => survey.trunk.rot
     :minimum => survey.mill.minimum
     :trim => survey.mill.trim
     :stump => survey.mill.stump
@@ -76,6 +79,7 @@ pub fn Entry.set(self, take survey: Survey, number: Int) -> Survey {
     :girth => survey.trunk.girth = number
     :taper => survey.trunk.taper = number
     :crown => survey.trunk.crown = number
+    :rot => survey.trunk.rot = number
     :minimum => survey.mill.minimum = number
     :trim => survey.mill.trim = number
     :stump => survey.mill.stump = number

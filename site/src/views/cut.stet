@@ -33,12 +33,14 @@ view CutStem(found: Appraisal, order: Mill) {
 
 fn why_no_logs(tree: Stem, order: Mill) -> Text {
   shortest = order.lengths.min() else return "Add a length that the mill will take."
-  to = order.stump + order.trim + shortest
+  is_rotten = tree.trunk.rot > order.stump
+  (foot, above) = if is_rotten { ("rot", " above the rot") } else { ("stump", "") }
+  to = max(Int(order.stump), tree.trunk.rot) + order.trim + shortest
   if to > tree.height {
-    return "The tree is too short. The stump, the trim and a log of {meters(shortest)} need {meters(to)}."
+    return "The tree is too short{above}. The {foot}, the trim and a log of {meters(shortest)} need {meters(to)}."
   }
 
-  "The stem is too thin. Even a log of {meters(shortest)} would be only {across(tree.diameter(to))} at its narrow end."
+  "The stem is too thin{above}. Even a log of {meters(shortest)} would be only {across(tree.diameter(to))} at its narrow end."
 }
 
 // This is also the key to the drawings' colors.

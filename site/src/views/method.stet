@@ -17,7 +17,7 @@ pub view Method() {
     <div>
       <h3>"The logs"</h3>
       <p>
-        "Diameters and volumes are rounded down, and trim isn't counted as usable. Nothing is taken off for bark, sweep or rot. If the mill measures under the bark, enter the girth under the bark."
+        "Diameters and volumes are rounded down, and trim isn't counted as usable. Rot at the foot is counted as stump. Nothing is taken off for bark, sweep or other rot. If the mill measures under the bark, enter the girth under the bark."
       </p>
     </div>
   </footer>

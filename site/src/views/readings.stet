@@ -74,6 +74,7 @@ pub view Readings() {
       </div>
     </NumberField>
     <NumberField entry={:crown} hint="Top part that narrows to a point"/>
+    <NumberField entry={:rot} hint="How far up the wood is bad"/>
     // This comes after the sliders, so that none moves under the pointer when it appears.
     if field_book.appraisal?.tree.runs_out_at() is some(at) {
       <p class="alert warning" role="alert">
