@@ -25,7 +25,7 @@ fn expect_sums_agree(tab: BrowserTab) {
 
   tab.click("Download CSV")
   file = csv.rows(tab.downloads().last()?.text() else "", ',')
-  (rows, first_count) = (file[1..], 16)
+  (rows, first_count) = (file[1..], 17)
   expect rows.map(row => number(row[first_count + piles.size], 3)) == volumes
   for i, pile in piles {
     expect rows.sum(row => number(row[first_count + i], 0)) == pile

@@ -41,9 +41,14 @@ pub fn Book.opening(self, number: Number) -> Book {
 
 // Adds the tree, in place of the open one if there is one.
 pub fn Book.recording(self, tree: Tree) -> Book {
-  claim if succeeds {
-    result.survey == @closed().survey and result.correction is none
+  claim if succeeds { result.correction is none }
+
+  // A new tree takes its rot with it. After a correction, her own entries come back, rot and all.
+  claim if succeeds and @correction is none {
+    result.survey == Survey { ..@survey, trunk: Trunk { ..@survey.trunk, rot: 0 } }
   }
+
+  claim if succeeds and @correction is not none { result.survey == @closed().survey }
 
   claim if succeeds {
     every other: Tree {
@@ -56,7 +61,9 @@ pub fn Book.recording(self, tree: Tree) -> Book {
   claim if @correction?.number == tree.number and @tally.has(tree.number) { succeeds }
 
   others = if @correction is some(open) { @tally.without(open.number) } else { copy @tally.value }
-  Book { ..@closed(), tally: Frozen.of(others.adding(tree)) }
+  var next = Book { ..@closed(), tally: Frozen.of(others.adding(tree)) }
+  if @correction is none { next.survey.trunk.rot = 0 }
+  next
 }
 
 pub fn Book.removing(self, number: Number) -> Book {

@@ -9,7 +9,7 @@ import ./totals { pile_up }
 fn header(stand: CutStand) -> List<Text> {
   var names: List<Text> = [
     "Tree", "Distance (m)", "Distance taken", "Angle to the top (deg)", "Angle to the base (deg)",
-    "Girth (cm)", "Taper (cm/m)", "Crown (%)",
+    "Girth (cm)", "Taper (cm/m)", "Crown (%)", "Rot (m)",
     "Minimum narrow end (cm)", "Trim on each log (cm)", "Error in each angle (deg)",
     "Height (cm)", "Stump (cm)", "Logs (cm)", "Trim (cm)", "Leftover top (cm)",
   ]
@@ -29,6 +29,7 @@ fn row(cut: CutTree, stand: CutStand) -> List<Text> {
     Quantity.girth.write(trunk.girth),
     Quantity.taper.write(trunk.taper),
     Quantity.crown.write(trunk.crown),
+    Quantity.rot.write(trunk.rot),
     Quantity.minimum.write(stand.mill.minimum),
     Quantity.trim.write(stand.mill.trim),
     Quantity.error.write(stand.error),

@@ -1,7 +1,8 @@
 import json
-import test_tabs { BrowserTab, css, open_tab }
+import test_tabs { BrowserTab, css, open_blank_tab, open_tab, role }
 import ../helpers {
-  first_tree_times, message, open_with_the_three, open_with_trees, saved_trees, sight, three_trees,
+  enter_rot, first_tree_times, message, open_with_the_three, open_with_trees, rot, saved_trees,
+  sight, three_trees,
 }
 
 with test_tabs
@@ -202,4 +203,50 @@ test "opening a tree scrolls to its drawing, and to the words that name it" {
   for shown in [css("#correcting"), css("#scene")] {
     expect 0.0 <= tab.bounding_box(shown).y < 400.0
   }
+}
+
+fn saved_rots(tab: BrowserTab) -> List<Int> { saved_trees(tab).map(tree => Int(tree.trunk.rot)) }
+
+test "a tree that's refused keeps its rot in the field" {
+  tab = open_with_trees(three_trees())
+  enter_rot(tab, "2.5")
+  tab.type("Tree number", "7")
+  tab.click("Add to tally")
+  expect rot(tab) == "2.5" and saved_trees(tab) == three_trees()
+}
+
+test "her own rot is set aside during a correction, and comes back after it" {
+  tab = open_with_trees(three_trees())
+  enter_rot(tab, "4")
+  tab.click("Open tree 2")
+  expect rot(tab) == "0"
+  enter_rot(tab, "1.5")
+  tab.reload()
+  (button, kept) = each(("Save tree", 150), ("Cancel", 0), ("Too close", 0))
+  tab.click(button)
+  expect rot(tab) == "4" and saved_rots(tab) == [0, kept, 0]
+}
+
+test "rot that's tallied in one tab isn't left for the next tree in another" {
+  (tab, other) = (open_tab("/"), open_tab("/"))
+  enter_rot(tab, "2.5")
+  other.click("Add to tally")
+  tab.click("Add to tally")
+  expect saved_rots(tab) == [250, 0]
+}
+
+test "a tally and a correction that were saved before there was rot open with none" {
+  first = `"sighting":{"distance":2400,"tape":"level","base":-140,"top":419},`
+    + `"trunk":{"girth":1600,"taper":110,"crown":35}`
+  second = `"sighting":{"distance":2000,"tape":"slope","base":80,"top":500},`
+    + `"trunk":{"girth":1200,"taper":110,"crown":35}`
+  rest = `"mill":{"lengths":[410,470,530],"minimum":140,"trim":10,"stump":30},"error":10`
+  tab = open_blank_tab()
+  tab.store(:local, "tally", `{"trees":[{"number":1,` + first + `},{"number":2,` + second + "}]}")
+  tab.store(:local, "survey", "\{{second},{rest}," + `"correction":{"number":2,` + first + "}}")
+  tab.visit("/")
+  expect tab.count(role(:alert)) == 0 and is_correcting(tab, 2) and rot(tab) == "0"
+  expect tab.texts(css("#total-logs, #total-volume")) == ["8", "3.843 m³"]
+  tab.click("Cancel")
+  expect (girth(tab), rot(tab)) == ("160", "0")
 }

@@ -1,8 +1,8 @@
 import json
 import test_tabs { BrowserTab, css, open_blank_tab, open_tab, wait }
 import ../helpers {
-  add_tree, first_tree_times, open_with_the_three, open_with_trees, pile_rows, steep_tree,
-  tree_rows,
+  add_tree, enter_rot, first_tree_times, open_with_the_three, open_with_trees, pile_rows, rot,
+  steep_tree, three_trees, tree_rows,
 }
 
 with test_tabs
@@ -132,15 +132,45 @@ test "clearing asks again if another tab has added a tree meanwhile" {
 test "the download has a header and a row for each tree, and no totals" {
   expect download_lines(open_with_the_three()) == [
     "Tree,Distance (m),Distance taken,Angle to the top (deg),Angle to the base (deg),"
-      + "Girth (cm),Taper (cm/m),Crown (%),"
+      + "Girth (cm),Taper (cm/m),Crown (%),Rot (m),"
       + "Minimum narrow end (cm),Trim on each log (cm),Error in each angle (deg),"
       + "Height (cm),Stump (cm),Logs (cm),Trim (cm),Leftover top (cm),"
       + "Logs of 4.10 m (count),Logs of 4.70 m (count),Logs of 5.30 m (count),"
       + "Volume (m3),Volume low (m3),Volume high (m3)",
-    "1,24,on the level,41.9,-14,160,1.1,35,14,10,1,2752,30,2230,50,442,3,1,1,2.695,2.634,2.761",
-    "2,20,along the slope,50,8,120,1.1,35,14,10,1,2082,30,1590,30,432,0,0,3,1.148,1.105,1.170",
-    "7,15,on the level,30,-5,45,1.1,35,14,10,1,997,30,0,0,967,0,0,0,0.000,0.000,0.000",
+    "1,24,on the level,41.9,-14,160,1.1,35,0,14,10,1,2752,30,2230,50,442,3,1,1,2.695,2.634,2.761",
+    "2,20,along the slope,50,8,120,1.1,35,0,14,10,1,2082,30,1590,30,432,0,0,3,1.148,1.105,1.170",
+    "7,15,on the level,30,-5,45,1.1,35,0,14,10,1,997,30,0,0,967,0,0,0,0.000,0.000,0.000",
   ]
+}
+
+test "rot is tallied with its tree, downloaded with it, and corrected by opening it" {
+  tab = open_tab("/")
+  tab.type("Rot at the foot", "2.5")
+  tab.click("Add to tally")
+  expect rot(tab) == "0" and tab.texts(css("#total-volume")) == ["2.260 m³"]
+  tab.click("Undo")
+  expect rot(tab) == "2.5" and tab.is_visible("The tally is empty.")
+  tab.click("Redo")
+  expect rot(tab) == "0" and tab.texts(css("#total-volume")) == ["2.260 m³"]
+
+  add_tree(tab, three_trees()[1])
+  if each(false, true) { tab.reload() }
+  expect helpers.totals(tab) == "2 | 7 | 3.408 m³ | 3.307 to 3.494"
+  expect download_lines(tab)[1..] == [
+    "1,24,on the level,41.9,-14,160,1.1,35,2.5,14,10,1,2752,250,2000,40,462,1,0,3,2.260,2.202,2.324",
+    "2,20,along the slope,50,8,120,1.1,35,0,14,10,1,2082,30,1590,30,432,0,0,3,1.148,1.105,1.170",
+  ]
+
+  tab.click("Open tree 2")
+  enter_rot(tab, "1.5")
+  tab.click("Save tree")
+  expect tab.texts(css("#trees td:is(:nth-child(4), :nth-child(5))"))
+    == ["4", "2.260 m³", "3", "1.009 m³"]
+  expect rot(tab) == "0" and helpers.totals(tab) == "2 | 7 | 3.269 m³ | 3.168 to 3.363"
+  expect pile_rows(tab)
+    == ["4.10 m | 2 | 0.319 m³", "4.70 m | 0 | 0.000 m³", "5.30 m | 5 | 2.950 m³"]
+  tab.click("Open tree 1")
+  expect rot(tab) == "2.5"
 }
 
 test "a full tally fits a touch screen of any usual width, with a tree open" {
