@@ -56,3 +56,13 @@ pub fn Stand.cut(self, earlier: CutStand? = none) -> CutStand {
 
   CutStand { trees, mill: @mill, error: @error }
 }
+
+// A tree's figures are the same in any two tallies, whatever rot the other trees have.
+pub proof fn other_trees_change_nothing(one: CutStand, other: CutStand) {
+  require one.mill == other.mill and one.error == other.error
+  claim every here in one.trees {
+    every there in other.trees {
+      if here.tree == there.tree { here == there }
+    }
+  }
+}

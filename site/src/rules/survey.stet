@@ -63,6 +63,11 @@ pub fn Survey.appraise(self) -> Outcome {
     }
   }
 
+  // No log that's counted has any wood from below the top of the rot.
+  claim if result is :measured(found) {
+    every log in found.plan.logs { log.from >= @trunk.rot }
+  }
+
   // No log is counted that the mill would turn away, in the crown or below it.
   claim if result is :measured(found) {
     every log in found.plan.logs {
