@@ -1,7 +1,7 @@
 import csv
 import random
 import test_tabs { BrowserTab, css, wait }
-import ./helpers { open_with_trees, saved_trees, steep_tree, three_trees }
+import ./helpers { enter_rot, open_with_trees, saved_trees, steep_tree, three_trees, tree_rows }
 import ./rules/figures
 
 with test_tabs
@@ -72,6 +72,32 @@ test "whatever else she does, the trees stay, each is as if alone, and the sums 
     expect saved_trees(tab) == trees
     expect_sums_agree(tab)
     expect_as_if_alone(tab, dice.below(trees.size))
+  }
+}
+
+test "one tree's rot changes no other tree's figures, whether it's typed or saved" {
+  set_time_limit(480s)
+
+  // Trees 8 and 9 are alike but for their rot, so neither may be given the other's figures.
+  trees = three_trees() + [steep_tree(8), steep_tree(9)]
+  tab = open_with_trees(trees)
+  var dice = random.new(7)
+  for _ in 0..12 {
+    wait(2s)
+    before = tree_rows(tab)
+    index = dice.below(trees.size)
+    enter_rot(tab, figures.decimal(dice.below(1001), 2))
+    tab.click("Open tree {trees[index].number}")
+    enter_rot(tab, figures.decimal(dice.below(1001), 2))
+    expect tree_rows(tab) == before
+
+    tab.click("Save tree")
+    if dice.below(3) == 0 { tab.reload() }
+    wait(2s)
+    for i, row in tree_rows(tab) { expect i == index or row == before[i] }
+    expect_sums_agree(tab)
+    expect_as_if_alone(tab, index)
+    tab.click("Cancel")
   }
 }
 

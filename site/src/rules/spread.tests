@@ -97,3 +97,33 @@ test "the height's range holds for an error of any size" (
   height = eye_to_base * (top - base).sin() / top.cos()
   expect F64(short.height) - 0.501 <= height <= F64(tall.height) + 0.501
 }
+
+// This is all that the page works out from a survey.
+fn answers(survey: Survey) -> (Plan?, List<Plan?>, Spread?) {
+  plans = misreading.cases(survey).map(case => case.appraisal?.plan)
+  (survey.appraise().appraisal()?.plan, plans, spread_of(survey, search: :quick))
+}
+
+fn with_rot(survey: Survey, rot: stem.Rot) -> Survey {
+  Survey { ..survey, trunk: stem.Trunk { ..survey.trunk, rot } }
+}
+
+type Ordinary = Int where 800 <= it <= 2600
+
+// A survey that's drawn from the whole of its type seldom has logs, so the first one is tried too.
+test "rot up to the mill's stump changes no answer, and higher rot is the same as a higher stump" (
+  drawn: Survey,
+  distance: Ordinary,
+  a: mill.Stump,
+  b: mill.Stump,
+) {
+  set_time_limit(120s)
+  (low, high) = (min(a, b), max(a, b))
+  for survey in [drawn, sighted(distance, -140, 419)] {
+    sound = Survey { ..with_rot(survey, 0), mill: mill.Mill { ..survey.mill, stump: high } }
+    expected = answers(sound)
+    expect answers(with_rot(sound, low)) == expected and answers(with_rot(sound, high)) == expected
+    expect answers(Survey { ..with_rot(sound, high), mill: mill.Mill { ..sound.mill, stump: low } })
+      == expected
+  }
+}

@@ -44,3 +44,35 @@ proof fn same_cut_yields_no_less(
   stem.taller_holds_no_less(short, tall, log.from, log.to())
   same_cut_yields_no_less(short, tall, mill, logs, lengths, done + 1)
 }
+
+// Rot that's no higher than the mill's stump changes neither the stump nor the volume.
+pub proof fn low_rot_costs_nothing(sound: Stem, rotten: Stem, mill: Mill) {
+  require sound == Stem { ..rotten, trunk: stem.Trunk { ..rotten.trunk, rot: 0 } }
+  require rotten.trunk.rot <= mill.stump
+
+  spec without = best_plan(sound, mill)
+  spec with_rot = best_plan(rotten, mill)
+  claim with_rot.stump == without.stump and with_rot.volume() == without.volume()
+
+  volume_is_what_is_cut(sound, mill)
+  volume_is_what_is_cut(rotten, mill)
+  same_shape_yields_the_same(sound, rotten, mill, mill.stump, without.logs.map(log => log.length))
+  same_shape_yields_the_same(sound, rotten, mill, mill.stump, with_rot.logs.map(log => log.length))
+}
+
+proof fn same_shape_yields_the_same(
+  sound: Stem,
+  rotten: Stem,
+  mill: Mill,
+  at: Size,
+  lengths: [Length],
+) {
+  require sound == Stem { ..rotten, trunk: stem.Trunk { ..rotten.trunk, rot: 0 } }
+  claim yield_of(sound, mill, at, lengths) == yield_of(rotten, mill, at, lengths)
+
+  length = lengths.first() else return
+  to = at + mill.trim + length
+  if to <= sound.height {
+    same_shape_yields_the_same(sound, rotten, mill, to, lengths[1..])
+  }
+}
