@@ -28,7 +28,9 @@ It's written in Stet, whose pages are experimental. It has been tried only in Ch
 
 These are proved for every survey that the page accepts, of the functions that the page calls: `Survey.appraise`, `misreading.cases` and `spread_of`. None of those can panic.
 
-- **Stump, logs, trim and leftover top add up exactly to the height,** in whole centimeters. None of them is negative. The stump and the trim are the ones that were entered, and the logs lie end to end, one trim apart.
+- **Stump, logs, trim and leftover top add up exactly to the height,** in whole centimeters. None of them is negative. The trim is the one that was entered, and the logs lie end to end, one trim apart. The stump is the mill's or the rot, whichever is higher, and at most the whole tree.
+- **No log that's counted has any wood from below the top of the rot.**
+- **Rot that's no higher than the mill's stump changes neither the stump nor the volume,** at any height of tree. That it also leaves the choice of logs and their range alone is only tested.
 - **No log is counted if its narrow end is below the mill's minimum,** in the crown or below it. That's proved of the stem's diameter, and again straight from the girth, the taper and the crown. Every log has one of the mill's lengths.
 - **No log that the mill would take is left in the top.** That too is proved straight from the entries, give or take a micrometer.
 - **No other choice or order of those lengths, cut end to end from the stump, yields more,** with each log counted in whole liters. The volume that's given is what the listed logs yield, and a taller tree never yields less.
@@ -41,9 +43,10 @@ These are proved for every survey that the page accepts, of the functions that t
 
 These are proved of the tally, in `Stand.cut`, `totals_of`, `Tally` and `Book`:
 
-- **A tallied tree has the cut and the range of volume that it would have alone,** with the mill and the error that are asked for, even where its earlier figures are used again.
+- **A tallied tree has the cut and the range of volume that it would have alone,** with the mill and the error that are asked for, even where its earlier figures are used again. So one tree's rot never changes another's figures.
 - **The total logs and volume are the sums of the trees' figures, and also of the lengths'.** The total's range is the sum of the lows to the sum of the highs. There's none just when some tree has none, and just those trees are named.
 - **No number is used twice, the trees are in order, and there are at most 500.** The number that's offered for a new tree is free. Which free one it is, is only tested.
+- **Adding a tree sets the entered rot to 0, and changes no other entry.** The tree goes into the tally with its rot.
 - **Adding, saving or removing a tree changes no other.** Opening, canceling, an example and "Start over" change none, and "Start over" keeps the mill and the error while there are trees.
 
 The rest is only tested: the download, the advice on where to stand, dragging, the reading of typed numbers, saving and Undo, and all that the page draws. No proof covers the handing of the survey to those functions, or of their answers to the screen. Page tests read the figures and drawings back, compare them with answers that were worked out separately, and check the sum, the minimum and the ranges on generated surveys. These must always hold too, and are tested on generated cases:
@@ -79,7 +82,7 @@ A number's limits are checked at run time, when it's typed and when a saved surv
 - **The rot belongs to its tree.** "Add to tally" sets the field back to 0 in the same step of Undo, unless the tree is refused. "Save tree" and "Cancel" bring back the rot that she had entered before "Open", as they do her other entries. "Start over" sets it to 0, and an example leaves it alone.
 - **A survey or a tally that was saved without it** opens with no rot.
 
-These must always hold:
+These must always hold, and the list of what's proved says how each is checked:
 
 - **No log that's counted has any wood from below the top of the rot.**
 - **Rot that's no higher than the mill's stump changes no answer.**

@@ -54,8 +54,9 @@ pub proof fn low_rot_costs_nothing(sound: Stem, rotten: Stem, mill: Mill) {
   spec with_rot = best_plan(rotten, mill)
   claim with_rot.stump == without.stump and with_rot.volume() == without.volume()
 
+  // Each stem's best cut could be made in the other, so neither yields more.
   volume_is_what_is_cut(sound, mill)
-  volume_is_what_is_cut(rotten, mill)
+  volume_is_what_is_cut(rotten, mill)  // This is the same step, the other way round.
   same_shape_yields_the_same(sound, rotten, mill, mill.stump, without.logs.map(log => log.length))
   same_shape_yields_the_same(sound, rotten, mill, mill.stump, with_rot.logs.map(log => log.length))
 }
