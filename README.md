@@ -26,39 +26,57 @@ It's written in Stet, whose pages are experimental. It has been tried only in Ch
 
 ## The rules, and what's proved
 
-These are proved for every survey that the page accepts, of the functions that the page calls: `Survey.appraise`, `misreading.cases` and `spread_of`. None of those can panic.
+The proofs cover the calculations, for every entry that the page accepts. They don't cover the page around them: that a field or a button does the right thing, and that the answer reaches the screen, is only tested.
 
-- **Stump, logs, trim and leftover top add up exactly to the height,** in whole centimeters. None of them is negative. The trim is the one that was entered, and the logs lie end to end, one trim apart. The stump is the mill's or the rot, whichever is higher, and at most the whole tree.
+### Proved of one tree
+
+These are claims about `Survey.appraise`, `misreading.cases`, `spread_of` and the functions that they call. None of the three can panic.
+
+- **Stump, logs, trim and leftover top add up exactly to the height,** in whole centimeters, and none is negative. The logs lie end to end, with the entered trim before each. The stump is the mill's or the rot, whichever is higher, and at most the whole tree.
 - **No log that's counted has any wood from below the top of the rot.**
-- **Rot that's no higher than the mill's stump changes neither the stump nor the volume,** at any height of tree. That it also leaves the choice of logs and their range alone is only tested.
-- **No log is counted if its narrow end is below the mill's minimum,** in the crown or below it. That's proved of the stem's diameter, and again straight from the girth, the taper and the crown. Every log has one of the mill's lengths.
-- **No log that the mill would take is left in the top.** That too is proved straight from the entries, give or take a micrometer.
-- **No other choice or order of those lengths, cut end to end from the stump, yields more,** with each log counted in whole liters. The volume that's given is what the listed logs yield, and a taller tree never yields less.
-- **The stem is neither thicker nor thinner than the entries say,** apart from a micrometer or two of rounding, and it never thickens on the way up. A log's volume is proved only to lie between the cylinders of its two ends, less rounding. That it's the volume of a cone is only tested.
-- **A base above eye level is handled like one below it,** with the distance on the level or along the slope. The trunk is as far away in both, and a base above takes from the height just what the same angle below adds. For a distance on the level, turning the scene upside down gives the same height. No proof says what a tangent or a cosine is, so that the height is right to the nearest centimeter is only tested, against the law of sines.
-- **Each of the nine cases is the answer for its shifted angles,** and the middle one is the answer as read.
-- **The ranges hold the answer as read, and the answer for any angles within the error,** in tenths of a degree. The ranges of volume and logs hold for every whole centimeter of height in the height's range. That finer angles stay in the height's range is only tested.
-- **Each end of a range can really happen,** unless the page says "at worst". For the height and the volume, some angles within the error give it, and for the logs, some height within the range does. A range is given just when all the angles within the error make a tree.
-- **The full search gives an exact range of logs for any mill,** if the height's range is at most 10 m wide and ends by 60 m. That the page runs that search and shows its answer is only tested.
+- **Rot that's no higher than the mill's stump changes neither the stump nor the volume.** That it also leaves the choice of logs and the range of their count alone is only tested.
+- **No log is counted if its narrow end is below the mill's minimum,** in the crown or below it. Every log has one of the mill's lengths.
+- **No log that the mill would take is left in the top,** give or take a micrometer of thickness.
+- **No other choice or order of the mill's lengths yields more,** cut end to end from the stump, with each log counted in whole liters. The volume is the sum of the listed logs. With the other entries the same, a taller tree never yields less.
+- **The stem is as thick as the girth, the taper and the crown say,** apart from a micrometer or two of rounding, and it never thickens on the way up.
+- **A base above eye level is handled like one below it,** with the distance on the level or along the slope. It takes from the height just what the same angle below would add.
 
-These are proved of the tally, in `Stand.cut`, `totals_of`, `Tally` and `Book`:
+Two formulas behind these rules are only tested:
 
-- **A tallied tree has the cut and the range of volume that it would have alone,** with the mill and the error that are asked for, even where its earlier figures are used again. So one tree's rot never changes another's figures.
-- **The total logs and volume are the sums of the trees' figures, and also of the lengths'.** The total's range is the sum of the lows to the sum of the highs. There's none just when some tree has none, and just those trees are named.
-- **No number is used twice, the trees are in order, and there are at most 500.** The number that's offered for a new tree is free. Which free one it is, is only tested.
-- **Adding a tree sets the entered rot to 0, and changes no other entry.** The tree goes into the tally with its rot.
-- **Adding, saving or removing a tree changes no other.** Opening, canceling, an example and "Start over" change none, and "Start over" keeps the mill and the error while there are trees.
+- **The height.** No proof says what a tangent or a cosine is. Tests check the height against the law of sines, to the nearest centimeter.
+- **A log's volume.** It's proved only to lie between the cylinders of the log's two ends, apart from rounding. Tests check that it's the volume of a cone with its tip cut off.
 
-The rest is only tested: the download, the advice on where to stand, dragging, the reading of typed numbers, saving and Undo, and all that the page draws. No proof covers the handing of the survey to those functions, or of their answers to the screen. Page tests read the figures and drawings back, compare them with answers that were worked out separately, and check the sum, the minimum and the ranges on generated surveys. These must always hold too, and are tested on generated cases:
+### Proved of an error in the angles
+
+- **Each of the nine cases is the answer for its own angles.** The cases take each angle higher, as read or lower, and the middle one is the answer as read.
+- **The ranges of height, volume and logs hold the answer for any angles within the error,** in tenths of a degree. For finer angles, it's only tested that the height stays in its range. If it does, the volume and the logs are proved to stay in theirs.
+- **Each end of a range can really happen.** Some angles within the error give each end of the height's and the volume's range. Some height within its range gives each end of the range of logs, unless the page says "at worst".
+- **A range is given just when all the angles within the error make a tree.**
+- **The search that replaces "at worst" finds the exact range of logs for any mill,** if the height's range is at most 10 m wide and goes no higher than 60 m.
+
+### Proved of the tally
+
+These are claims about `Stand.cut`, `totals_of`, `tree_of`, `Tally` and `Book`.
+
+- **A tallied tree has the cut and the range of volume that it would have alone,** with the same mill and error, even where its earlier figures are used again. So one tree's rot never changes another's figures.
+- **The total logs and volume are the sums of the trees' figures.** The totals by length add up to them too. That each length shows its own share is only tested.
+- **The total's range runs from the sum of the lows to the sum of the highs.** It's "Unsure" just when some tree has no range, and just those trees are named.
+- **No number is used twice, the trees are in order, and there are at most 500.** The number that's offered for a new tree is free. Which free number is offered is only tested.
+- **A tree that's added goes into the tally with its entries, including its rot.** The entered rot then goes back to 0, and no other entry changes. That a good tree is accepted, under the number that she typed, is only tested.
+- **Adding, correcting or removing a tree changes no other.** "Open", "Cancel", an example and "Start over" change no tallied tree, and "Start over" keeps the mill and the error while there are trees. That "Open" shows the tree's own entries, and "Cancel" brings back hers, is only tested.
+
+### Only tested
+
+No proof covers the reading of typed numbers, storage in the browser, Undo, the download, dragging, the advice on where to stand, or anything that the page draws. A number's limits are checked when it's typed, and when saved text is read.
+
+Page tests read the figures and drawings back, compare them with answers that were worked out separately, and check the sum, the minimum and the ranges on generated surveys. These rules must always hold too, and are tested on generated cases:
 
 - **The tally's totals are the sums of the figures shown,** by tree and by length, and the download agrees with them.
 - **A tallied tree shows just the figures that the page gives for it alone,** with the present mill and error.
 - **A tallied tree's entries change or go only when she saves it, removes it, clears the tally, undoes or redoes.**
 - **Once she has left the field of lengths, it shows just the lengths that are cut,** and a reload keeps them.
-- **No example is shown in place of her saved survey without a notice.**
+- **No example is shown in place of her saved survey without a notice.** That's tested up to her first edit, which ends the notice. Opening a tallied tree counts as an edit.
 - **Every figure in the drawing of the tree can be read,** on a phone or a wide screen. None covers other words, a ring or the surveyor, or is cut off.
-
-A number's limits are checked at run time, when it's typed and when a saved survey is read.
 
 ## What the brief left open
 
