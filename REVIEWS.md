@@ -36,3 +36,36 @@ Each of these may be deliberate, but could cost her a tree or give a wrong total
 - **Should a removed tree be so easy to lose for good?** "Remove" doesn't ask, and Undo is gone after a reload, or after she types in an entry in another tab. Both are stated in README.md.
 - **Should a new number outlast a reload, as the rest of a correction does?** Open tree 1, type 9 for its number and 130 for its girth, and reload. The girth is 130, but the number is 1 again. This is stated too.
 - **Two tabs that add at the same instant lose a tree,** as README.md warns. It happened in ten of ten scripted tries, but one person could hardly do it by hand.
+
+## 2027-01-09, at f323ba5
+
+The code is the same as in the review above, so I looked where that one didn't. I drove the built page in Chromium. All touch was emulated, and none of this was tried on a real phone.
+
+**The figures on the page held.** For 1,179 random surveys, a separate model agreed exactly on the height, the volume, the account, each listed log, the nine cases and the ranges of height and volume. It agreed on the range of logs too, in the 640 where I cut the stem at every centimeter. The advice on where to stand was within 6% and 10 cm of a finer search, but for 18 trees under 2.4 m tall and one on a slope of 70°.
+
+**These held too:** going Back to the page, with and without a change in another tab; Escape during a drag, and letting go outside the drawing; double clicks in "Log lengths"; 500 large trees at widths from 320 to 900; and a saved tally with a repeated number, trees out of order, 501 trees or too much rot. A tab that's still on the version from before the rot says that it can't save, and erases no tree's rot.
+
+### Bugs, worst first
+
+**1. On a phone, a swipe to scroll changes an entry if it begins on a slider.**
+- Input: on a first visit, on a touch screen of 390 by 844, press "Add to tally". Scroll on toward the tally with a swipe straight up, which begins on the track of the slider under "Minimum narrow end", 295 px from the screen's left.
+- Right: the page scrolls, and the tally still has 5 logs and 2.695 m³. She only scrolled, and her finger never touched the thumb or moved sideways.
+- Seen: the page scrolls, and the minimum goes from 14 to 41.5 cm. The tally has 2 logs and 1.533 m³, also after a reload. There's no message, and the same swipe can carry the field off the screen. Undo takes it back, if she notices.
+- The sliders for the distance, the top and the girth do the same: the girth went from 160 to 329 cm, and the tree to 14.361 m³. Each is 340 px wide, and lies between the drawing and "Add to tally". A bare slider on an empty page does this in Chromium too.
+
+**2. A double tap on "Open" can change the opened tree's readings.**
+- Input: on a first visit, on that screen, press "Add to tally". With tree 1's "Open" 570 px from the screen's top, double-tap it. Type 2.5 for the rot, and press "Save tree".
+- Right: tree 1 is still 24 m away and 27.52 m tall, with 4 logs and 2.260 m³. She corrected only its rot, and README.md says that "Open" shows the tree's own entries.
+- Seen: it opens with a distance of 41.5 m, and is saved as 47.58 m tall, with 6 logs and 2.767 m³. With "Open" 720 px from the top, the angle to the top becomes 47.5° instead.
+- It happens with taps 100 or 250 ms apart, at 3 of the 26 places down the screen that I tried. I also saw it by touch at widths from 412 to 820, and by mouse at 860, but not at 1024 or wider.
+
+**3. If the connection stalls, the tally has no figures and can't be downloaded for as long as that lasts.** No data is lost.
+- Input: load the page on a first visit, and then have the server hold its answer to the request for `assets/worker-jobs-….js`, as a weak signal would. Add four trees, and set "Minimum narrow end" to 25.
+- Right: 16 logs and 10.420 m³ within a second, as it gives with a good connection or with none at all. SPEC.md asks for a page that runs in the browser, with no server.
+- Seen: "Cutting the tally again…", with blank totals and "Download CSV" disabled, for all of the five minutes that I held the answer. Nothing says that it's waiting for the network.
+
+### For the owner to decide
+
+- **Should the latest trees outlast a crash or a flat battery?** I added six trees over 45 s, and killed the browser 2 s after the last. It came back with one tree, and no notice. Killed 20 s after the last, it kept all six. The browser puts off writing to disk, and README.md's limits don't mention that.
+- **Should Undo bring back a typed tree number?** Add a tree as 57, press Undo to mend an entry, and add it again. It's now tree 1. Undoing a "Save tree" that renumbered a tree likewise brings back the rest of the correction, but not the new number.
+- **Should one stray key in "Log lengths" change the mill?** Type 6 and press Backspace twice, and 5.30 m is removed. Type 6 and press Backspace and then Enter, and 2.50 m is added. Either cuts the whole tally again, and only the list of lengths shows why.
