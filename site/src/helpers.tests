@@ -1,7 +1,7 @@
 import json
 import test_tabs { BrowserTab, css, open_blank_tab, open_tab }
 import ./drawing/shapes { Point }
-import ./rules/entries { Quantity }
+import ./rules/entries { Entry, Quantity }
 import ./rules/sighting { Sighting }
 import ./rules/stem { Trunk }
 import ./rules/tally { Tally, Tree }
@@ -96,3 +96,22 @@ pub fn enter_rot(tab: BrowserTab, typed: Str) {
 }
 
 pub fn rot(tab: BrowserTab) -> Text { tab.value("Rot at the foot") }
+
+pub fn open_touch_screen(width: Int = 390) -> BrowserTab {
+  tab = open_blank_tab()
+  tab.add_touch_screen()
+  tab.resize(width, 844)
+  tab.visit("/")
+  tab
+}
+
+// Puts the target's middle `y` pixels from the screen's top, or as near as the page's ends allow.
+pub fn scroll_to(tab: BrowserTab, target: Str, y: F64) {
+  tab.hover(target)
+  box = tab.bounding_box(target)
+  tab.scroll_by(target, 0.0, box.y + box.height / 2.0 - y)
+}
+
+pub fn shown_entries(tab: BrowserTab) -> List<Text> {
+  Entry.all.map(entry => tab.value(entry.label))
+}

@@ -1,0 +1,65 @@
+import test_tabs { BrowserTab, css, wait }
+import ../helpers { open_touch_screen, scroll_to, shown_entries }
+
+with test_tabs
+
+const sliders: List<Text> =
+  [Entry.distance, :top, :base, :girth, :minimum, :error].map(entry => "{entry.label} slider")
+
+// How far the thumb's middle is from the slider's left end.
+fn thumb_of(tab: BrowserTab, slider: Str) -> F64 {
+  ends = ["min", "max"].map(name => tab.attribute(slider, name)?.to_float() else panic("no {name}"))
+  value = tab.value(slider).to_float() else panic("that's no slider")
+  8.0 + (tab.bounding_box(slider).width - 16.0) * (value - ends[0]) / (ends[1] - ends[0])
+}
+
+// Moves a finger from `x` on the target's middle line. Gives how many pixels the page has scrolled.
+fn swipe(tab: BrowserTab, target: Str, x: F64, right: F64, down: F64) -> F64 {
+  scroll_to(tab, target, 420.0)
+  box = tab.bounding_box(target)
+  tab.finger_down(target, x, box.height / 2.0)
+  tab.finger_move(target, x + right, box.height / 2.0 + down)
+  tab.finger_up()
+  box.y - tab.bounding_box(target).y
+}
+
+fn open_with_one_tree() -> BrowserTab {
+  tab = open_touch_screen()
+  tab.tap("Add to tally")
+  wait(1s)
+  tab
+}
+
+test "a swipe up from a slider's track or thumb only scrolls" {
+  set_time_limit(120s)
+  tab = open_with_one_tree()
+  entries = shown_entries(tab)
+  for slider in sliders {
+    thumb = thumb_of(tab, slider)
+    for x in [270.0, thumb] {
+      expect swipe(tab, slider, x, 0.0, -200.0) > 100.0
+      expect shown_entries(tab) == entries and thumb_of(tab, slider) == thumb
+    }
+  }
+
+  is_reloaded = each(false, true)
+  if is_reloaded { tab.reload() }
+  expect shown_entries(tab) == entries
+  expect tab.texts(css("#total-logs, #total-volume")) == ["5", "2.695 m³"]
+  if not is_reloaded {
+    tab.click("Undo")
+    expect tab.is_visible("The tally is empty.") and tab.is_disabled("Undo")
+  }
+}
+
+test "a finger that drags the thumb sideways, or taps the track, makes one step of Undo" {
+  tab = open_touch_screen()
+  slider = "Girth at chest height slider"
+  (from, right) = each((thumb_of(tab, slider), 90.0), (thumb_of(tab, slider) + 90.0, 0.0))
+  expect swipe(tab, slider, from, right, 0.0) == 0.0
+  girth = tab.value("Girth at chest height").to_int() else panic("that's no girth")
+  expect 255 <= girth <= 270 and tab.value(slider) == "{girth * 10}"
+  tab.click("Undo")
+  expect (tab.value("Girth at chest height"), tab.value(slider)) == ("160", "1600")
+  expect tab.is_disabled("Undo")
+}
