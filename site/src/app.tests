@@ -1,7 +1,7 @@
 import json
 import random
 import test_tabs { BrowserTab, css, open_blank_tab, open_tab }
-import ./helpers { sight }
+import ./helpers { open_touch_screen, saved_texts, shown_entries, sight }
 import ./rules/figures
 import ./rules/mill { Mill }
 import ./rules/sighting { Sighting }
@@ -261,6 +261,37 @@ test "for ordinary surveys on any slope, the page's own figures keep the rules" 
       error: 1 + dice.below(30),
     })
   }
+}
+
+// The drawing's handles are meant to be dragged up and down, and have their own tests.
+test "a swipe to scroll changes nothing, even for a moment, whatever control it begins on" {
+  set_time_limit(240s)
+  tab = open_touch_screen()
+  tab.tap("Add to tally")
+  (entries, saved) = (shown_entries(tab), saved_texts(tab))
+  (page, controls) = (css("main"), css("main :is(input, button)"))
+  var dice = random.new(8)
+  for i in 0..tab.bounding_boxes(controls).size {
+    tab.scroll_by(page, 0.0, tab.bounding_boxes(controls)[i].y - 420.0)
+    (whole, box) = (tab.bounding_box(page), tab.bounding_boxes(controls)[i])
+    x = box.x - whole.x + box.width * dice.float()
+    y = box.y - whole.y + box.height * dice.float()
+
+    // It goes at any slant that's nearer upright than level, and whichever way there's room.
+    is_up = box.y < 300.0 or (box.y < 540.0 and dice.below(2) == 0)
+    down = min(60.0 + 140.0 * dice.float(), box.y) * if is_up { -1.0 } else { 1.0 }
+    to_x = (x + down * (1.6 * dice.float() - 0.8)).clamp(1.0, whole.width - 1.0)
+
+    tab.finger_down(page, x, y)
+    expect saved_texts(tab) == saved
+    tab.finger_move(page, to_x, y + down)
+    tab.finger_up()
+    expect tab.bounding_box(page).y != whole.y
+    expect saved_texts(tab) == saved and shown_entries(tab) == entries
+  }
+
+  tab.click("Undo")
+  expect tab.is_visible("The tally is empty.") and tab.is_disabled("Undo")
 }
 
 test "the page survives random use" {

@@ -115,3 +115,7 @@ pub fn scroll_to(tab: BrowserTab, target: Str, y: F64) {
 pub fn shown_entries(tab: BrowserTab) -> List<Text> {
   Entry.all.map(entry => tab.value(entry.label))
 }
+
+pub fn saved_texts(tab: BrowserTab) -> List<Text?> {
+  [tab.stored(:local, "survey"), tab.stored(:local, "tally")]
+}
