@@ -117,6 +117,10 @@ These must always hold, and the list of what's proved says how each is checked:
 - **The examples and "Start over"** never touch a tallied tree. While there is one, "Start over" keeps the mill and the error.
 - **The download** is plain ASCII, so its header says "deg" and "m3".
 
+## Slips of the hand
+
+- **A finger on a slider** changes its entry once it has moved sideways, or when it lifts after a tap. A swipe up or down only scrolls, and leaves no step of Undo. A drag that the browser interrupts is called off.
+
 ## The code
 
 | In site/src | |

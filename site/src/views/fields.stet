@@ -1,4 +1,5 @@
 // A field for one of the survey's numbers.
+import ../drawing/shapes { Point }
 import ../field_book
 import ../rules/entries { Entry }
 
@@ -32,21 +33,79 @@ pub view NumberField(entry: Entry, hint: Str, slider: Slider? = none, children: 
     <small id="hint-{entry.name}" class.danger={@is_refused}>
       if @is_refused { "Enter {@quantity.allowed()}." } else { {hint} }
     </small>
-    if slider is some(range) {
-      <input
-        type="range"
-        aria-label="{entry.label} slider"
-        aria-valuetext="{@quantity.write(@number)} {@quantity.unit}"
-        min={range.low}
-        max={range.high}
-        step={range.step}
-        value={@number}
-        on.input={field_book.adjust(entry.set(field_book.survey, value))}
-        on.change={field_book.finish_edit()}
-        // There's no change event if the thumb is let go where it began.
-        on.pointerup={field_book.finish_edit()}
-      />
-    }
+    if slider is some(range) { <EntrySlider entry={entry} range={range}/> }
     children()
   </div>
 }
+
+// A finger on a slider is undecided until it has moved this many pixels.
+const deciding_move = 10.0
+
+// The browser moves the thumb as soon as a finger lands, before it knows whether she means to
+// scroll. So the value waits, as `held`, until the finger goes sideways or lifts.
+type Finger = away | undecided(from: Point, held: Int?) | sliding | scrolling
+
+view EntrySlider(entry: Entry, range: Slider) {
+  live number = entry.get(field_book.survey)
+  var finger = Finger.away
+
+  fn slide_to(value: Int) {
+    match @finger {
+      :away | :sliding => field_book.adjust(entry.set(field_book.survey, value))
+      :undecided(from, _) => @finger = :undecided(from, value)
+      :scrolling => {}
+    }
+  }
+
+  fn start_sliding(held: Int?) {
+    field_book.finish_edit()
+    @finger = :sliding
+    if held is some(value) { slide_to(value) }
+  }
+
+  fn press(event: PointerEvent) {
+    @finger = if event.touch or event.pen { :undecided(point_of(event), none) } else { :away }
+  }
+
+  fn follow(event: PointerEvent) {
+    :undecided(from, held) = @finger else return
+    to = point_of(event)
+    (across, along) = ((to.x - from.x).abs(), (to.y - from.y).abs())
+    if max(across, along) < deciding_move { return }
+    if across > along { start_sliding(held) } else { @finger = :scrolling }
+  }
+
+  fn lift() {
+    if @finger is :undecided(_, held) { start_sliding(held) }
+    @finger = :away
+    field_book.finish_edit()
+  }
+
+  // The browser has taken the finger, to scroll or zoom.
+  fn call_off() {
+    if @finger is :sliding { field_book.cancel_edit() }
+    @finger = :scrolling
+  }
+
+  <input
+    type="range"
+    aria-label="{entry.label} slider"
+    aria-valuetext="{entry.quantity.write(@number)} {entry.quantity.unit}"
+    min={range.low}
+    max={range.high}
+    step={range.step}
+    value={@number}
+    on.input={slide_to(value)}
+    on.change={field_book.finish_edit()}
+    on.pointerdown={press(event)}
+    on.pointermove={follow(event)}
+    // There's no change event if the thumb is let go where it began.
+    on.pointerup={lift()}
+    on.pointercancel={call_off()}
+    on.touchend={@finger = :away}
+    on.touchcancel={@finger = :away}
+    on.keydown={@finger = :away}
+  />
+}
+
+fn point_of(event: PointerEvent) -> Point { Point { x: event.client_x, y: event.client_y } }

@@ -63,3 +63,27 @@ test "a finger that drags the thumb sideways, or taps the track, makes one step 
   expect (tab.value("Girth at chest height"), tab.value(slider)) == ("160", "1600")
   expect tab.is_disabled("Undo")
 }
+
+test "a drag that the browser takes over is called off, and what she had typed stays" {
+  tab = open_touch_screen()
+  slider = "Girth at chest height slider"
+  tab.type("Taper", "2")
+  tab.finger_down(slider, thumb_of(tab, slider), 8.0)
+  tab.finger_move(slider, 250.0, 8.0)
+  expect tab.value("Girth at chest height") != "160"
+  tab.cancel_touch()
+  expect (tab.value("Girth at chest height"), tab.value("Taper")) == ("160", "2")
+}
+
+test "after a swipe, the keys and the mouse still move the slider" {
+  tab = open_touch_screen()
+  slider = "Girth at chest height slider"
+  expect swipe(tab, slider, 270.0, 0.0, -200.0) > 100.0
+  tab.press_in(slider, "right")
+  expect tab.value("Girth at chest height") == "161"
+  tab.point_at(slider, 2.0, 8.0)
+  tab.pointer_down()
+  expect tab.value("Girth at chest height") == "30"
+  tab.point_at(slider, tab.bounding_box(slider).width, 100.0)
+  expect tab.value("Girth at chest height") == "400"
+}
