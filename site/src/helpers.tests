@@ -1,5 +1,5 @@
 import json
-import test_tabs { BrowserTab, css, open_blank_tab, open_tab }
+import test_tabs { BrowserTab, css, open_blank_tab, open_tab, wait }
 import ./drawing/shapes { Point }
 import ./rules/entries { Entry, Quantity }
 import ./rules/sighting { Sighting }
@@ -118,4 +118,32 @@ pub fn shown_entries(tab: BrowserTab) -> List<Text> {
 
 pub fn saved_texts(tab: BrowserTab) -> List<Text?> {
   [tab.stored(:local, "survey"), tab.stored(:local, "tally")]
+}
+
+pub type Hand = mouse | finger
+
+// Presses twice on one spot of the screen, whatever has come to be there by the second time.
+pub fn double_press(tab: BrowserTab, target: Str, hand: Hand, gap: Duration = 100ms) {
+  tab.hover(target)
+  box = tab.bounding_box(target)
+  for pause in [gap, 1s] {
+    page = tab.bounding_box(css("html"))
+    (x, y) = (box.x + box.width / 2.0 - page.x, box.y + box.height / 2.0 - page.y)
+    if hand == :finger {
+      tab.finger_down(css("html"), x, y)
+      tab.finger_up()
+    } else {
+      tab.point_at(css("html"), x, y)
+      tab.pointer_down()
+      tab.pointer_up()
+    }
+
+    wait(pause)
+  }
+}
+
+// A press that's too long before the next to be half of a double one.
+pub fn press(tab: BrowserTab, button: Str) {
+  tab.click(button)
+  wait(1s)
 }

@@ -1,8 +1,8 @@
 import json
-import test_tabs { BrowserTab, css, open_blank_tab, open_tab, role }
+import test_tabs { BrowserTab, css, open_blank_tab, open_tab, role, wait }
 import ../helpers {
-  enter_rot, first_tree_times, message, open_with_the_three, open_with_trees, rot, saved_trees,
-  sight, three_trees,
+  Hand, double_press, enter_rot, first_tree_times, message, open_touch_screen, open_with_the_three,
+  open_with_trees, press, rot, saved_trees, scroll_to, shown_entries, sight, three_trees, tree_rows,
 }
 
 with test_tabs
@@ -187,7 +187,7 @@ test "a tree can be renumbered, but not saved with a used or bad number, or as n
 test "one of 500 trees can be corrected, and the rest aren't cut again" {
   set_time_limit(120s)
   tab = open_with_trees(first_tree_times(500))
-  test_tabs.wait(1s)
+  wait(1s)
   tab.click("Open tree 3")
   tab.type("Girth at chest height", "200")
   tab.click("Save tree")
@@ -199,7 +199,7 @@ test "opening a tree scrolls to its drawing, and to the words that name it" {
   tab = open_with_trees(three_trees())
   tab.resize(each(360, 1280), 740)
   tab.click("Open tree 7")
-  test_tabs.wait(1s)
+  wait(1s)
   for shown in [css("#correcting"), css("#scene")] {
     expect 0.0 <= tab.bounding_box(shown).y < 400.0
   }
@@ -249,4 +249,69 @@ test "a tally and a correction that were saved before there was rot open with no
   expect tab.texts(css("#total-logs, #total-volume")) == ["8", "3.843 m³"]
   tab.click("Cancel")
   expect (girth(tab), rot(tab)) == ("160", "0")
+}
+
+fn running_total(tab: BrowserTab) -> Text { tab.texts(css("#running-total")).join("") }
+
+fn correct_the_rot(tab: BrowserTab) {
+  press(tab, "Add to tally")
+  press(tab, "Open tree 1")
+  tab.type("Rot at the foot", "2.5")
+}
+
+fn expect_saved_once(tab: BrowserTab) {
+  expect running_total(tab) == "Tally: 1 tree, 4 logs, 2.260 m³" and message(tab) == "Saved tree 1."
+}
+
+test "a double click or tap on “Save tree” saves it, and adds none" {
+  hand = each(Hand.mouse, Hand.finger)
+  tab = if hand == :mouse { open_tab("/") } else { open_touch_screen(1024) }
+  correct_the_rot(tab)
+  double_press(tab, "Save tree", hand)
+  expect_saved_once(tab)
+}
+
+test "Enter that's pressed twice or held in “Tree number” saves the tree, and adds none" {
+  tab = open_tab("/")
+  correct_the_rot(tab)
+  tab.focus("Tree number")
+  tab.key_down("enter")
+  if each(false, true) {
+    for _ in 0..3 {
+      wait(600ms)
+      tab.key_repeat("enter")
+    }
+  } else {
+    tab.key_up("enter")
+    wait(490ms)
+    tab.key_down("enter")
+  }
+
+  tab.key_up("enter")
+  expect_saved_once(tab)
+}
+
+test "a double click on “Add to tally” adds one tree, and a press a second later adds another" {
+  tab = open_tab("/")
+  tab.type("Rot at the foot", "2.5")
+  tab.double_click("Add to tally")
+  expect running_total(tab) == "Tally: 1 tree, 4 logs, 2.260 m³"
+  wait(1s)
+  tab.click("Add to tally")
+  expect helpers.totals(tab) == "2 | 9 | 4.955 m³ | 4.836 to 5.085"
+}
+
+test "a double press on “Open” opens the tree with its own entries" {
+  set_time_limit(120s)
+  (hand, y) = each((Hand.finger, 570.0), (:finger, 720.0), (:mouse, 570.0), (:mouse, 720.0))
+  tab = if hand == :finger { open_touch_screen() } else { open_tab("/") }
+  if hand == :mouse { tab.resize(860, 844) }
+  press(tab, "Add to tally")
+  scroll_to(tab, "Open tree 1", y)
+  double_press(tab, "Open tree 1", hand)
+  expect is_correcting(tab, 1) and shown_entries(tab)[..4] == ["24", "41.9", "-14", "160"]
+
+  tab.type("Rot at the foot", "2.5")
+  tab.click("Save tree")
+  expect tree_rows(tab) == ["1 | 160 cm | 27.52 m | 4 | 2.260 m³ | 2.202 to 2.324"]
 }
