@@ -55,7 +55,7 @@ pub fn add_tree(tab: BrowserTab, added: Tree) {
   )
   tab.type("Girth at chest height", Quantity.girth.write(added.trunk.girth))
   tab.type("Tree number", "{added.number}")
-  tab.click("Add to tally")
+  press(tab, "Add to tally")
 }
 
 pub fn open_with_the_three() -> BrowserTab {
@@ -122,22 +122,31 @@ pub fn saved_texts(tab: BrowserTab) -> List<Text?> {
 
 pub type Hand = mouse | finger
 
-// Presses twice on one spot of the screen, whatever has come to be there by the second time.
-pub fn double_press(tab: BrowserTab, target: Str, hand: Hand, gap: Duration = 100ms) {
+// Where the target's middle is on the screen.
+pub fn spot_of(tab: BrowserTab, target: Str) -> Point {
   tab.hover(target)
   box = tab.bounding_box(target)
-  for pause in [gap, 1s] {
-    page = tab.bounding_box(css("html"))
-    (x, y) = (box.x + box.width / 2.0 - page.x, box.y + box.height / 2.0 - page.y)
-    if hand == :finger {
-      tab.finger_down(css("html"), x, y)
-      tab.finger_up()
-    } else {
-      tab.point_at(css("html"), x, y)
-      tab.pointer_down()
-      tab.pointer_up()
-    }
+  Point { x: box.x + box.width / 2.0, y: box.y + box.height / 2.0 }
+}
 
+// Presses whatever is at that spot of the screen.
+pub fn press_spot(tab: BrowserTab, spot: Point, hand: Hand) {
+  cover = css(if tab.count(css("dialog")) == 0 { "html" } else { "dialog" })
+  box = tab.bounding_box(cover)
+  if hand == :finger {
+    tab.finger_down(cover, spot.x - box.x, spot.y - box.y)
+    tab.finger_up()
+  } else {
+    tab.point_at(cover, spot.x - box.x, spot.y - box.y)
+    tab.pointer_down()
+    tab.pointer_up()
+  }
+}
+
+pub fn double_press(tab: BrowserTab, target: Str, hand: Hand) {
+  spot = spot_of(tab, target)
+  for pause in [100ms, 1s] {
+    press_spot(tab, spot, hand)
     wait(pause)
   }
 }
