@@ -120,6 +120,7 @@ These must always hold, and the list of what's proved says how each is checked:
 ## Slips of the hand
 
 - **A finger on a slider** changes its entry once it has moved sideways, or when it lifts after a tap. A swipe up or down only scrolls, and leaves no step of Undo. A drag that the browser interrupts is called off.
+- **A double press on a button acts once,** by mouse, finger or key, and so does a held key. A press is the second half if it comes within half a second of the last, and is Enter or Space, or lands on the same button or within 40 pixels of the first. It then does nothing, whatever has come to be there. That goes for Undo and Redo too, so each step takes a press of its own. Only a table's buttons for paging count every press.
 
 ## The code
 
@@ -129,6 +130,7 @@ These must always hold, and the list of what's proved says how each is checked:
 | rules/proofs/ | The longer lemmas |
 | drawing/ | The drawings' geometry, where the figures go, and what a drag does |
 | field_book.stet | The saved survey and tally, the edit in progress and Undo |
+| presses.stet | Drops the second half of a double press, for the whole page |
 | tally_figures.stet | The tally's figures, cut in the background if more than three trees need it |
 | views/ | The page's parts, each beside its styles and tests |
 

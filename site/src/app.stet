@@ -1,6 +1,7 @@
 // A calculator for the timber in a standing tree.
 import widgets/dialog
 import widgets/toasts
+import ./presses
 import ./views/answer { Answer }
 import ./views/cut { Cut }
 import ./views/doubt { Cases, ErrorForm }
@@ -15,7 +16,7 @@ import ./views/toolbar { Toolbar }
 import ./views/unread { UnreadNotices }
 
 view Page() {
-  <main on.keydown.escape={handles.abandon()}>
+  <main on.mount={presses.drop_second_halves()} on.keydown.escape={handles.abandon()}>
     <header>
       <hgroup>
         <h1>"Timber in a Standing Tree"</h1>

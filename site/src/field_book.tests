@@ -1,7 +1,7 @@
 import json
 import random
 import test_tabs { BrowserTab, css, open_blank_tab, open_tab, role, wait }
-import ./helpers { corners_of, sight }
+import ./helpers { corners_of, press, sight }
 
 with test_tabs
 
@@ -36,7 +36,7 @@ test "a slider that's let go where it began is still one step to undo" {
   tab = open_tab("/")
   slide_from_80_to_60(tab)
   tab.type("Angle to the top slider", "300")
-  tab.click("Undo")
+  press(tab, "Undo")
   expect (tab.value("Distance"), tab.value("Angle to the top")) == ("60", "19")
   tab.click("Undo")
   expect tab.value("Distance") == "80"
@@ -86,9 +86,9 @@ fn take_steps(tab: BrowserTab, edit dice: random.Rng) {
       }
       5 => tab.press("enter")
       6 => tab.press("escape")
-      7 => tab.click("Base above eye")
-      8 => if tab.is_enabled("Undo") { tab.click("Undo") }
-      else => if tab.is_enabled("Redo") { tab.click("Redo") }
+      7 => press(tab, "Base above eye")
+      8 => if tab.is_enabled("Undo") { press(tab, "Undo") }
+      else => if tab.is_enabled("Redo") { press(tab, "Redo") }
     }
   }
 }
@@ -210,7 +210,7 @@ fn come_to_nothing(tab: BrowserTab, edit dice: random.Rng) {
     }
     1 => tab.type(entry.label, "25x")
     2 => tab.type(entry.label, entry.quantity.write(entry.get(examples.first_survey)))
-    3 => tab.click("Base below eye")
+    3 => press(tab, "Base below eye")
     else => tab.reload()
   }
 }

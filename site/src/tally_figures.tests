@@ -1,7 +1,9 @@
 import csv
 import random
 import test_tabs { BrowserTab, css, wait }
-import ./helpers { enter_rot, open_with_trees, saved_trees, steep_tree, three_trees, tree_rows }
+import ./helpers {
+  enter_rot, open_with_trees, press, saved_trees, steep_tree, three_trees, tree_rows,
+}
 import ./rules/figures
 
 with test_tabs
@@ -34,8 +36,8 @@ fn expect_sums_agree(tab: BrowserTab) {
 
 fn expect_as_if_alone(tab: BrowserTab, index: Int) {
   row = tab.texts(css("#trees td:nth-child(-n + 6)")).chunks(6).list()[index].map(cell => "{cell}")
-  if tab.is_visible("Cancel") { tab.click("Cancel") }
-  tab.click("Open tree {row[0]}")
+  if tab.is_visible("Cancel") { press(tab, "Cancel") }
+  press(tab, "Open tree {row[0]}")
   expect tab.texts(css("#height, #volume, #volume + .doubt b, #log-count"))
     == [row[2], row[4], row[5], row[3]]
 }
@@ -52,9 +54,9 @@ fn meddle(tab: BrowserTab, edit dice: random.Rng) {
       tab.focus("Crown")
     }
     5 => tab.type("Girth at chest height", "{50 + dice.below(200)}")
-    6 => tab.click("Too close")
-    7 => if tab.is_enabled("Start over") { tab.click("Start over") }
-    8 => tab.click("Open tree 2")
+    6 => press(tab, "Too close")
+    7 => if tab.is_enabled("Start over") { press(tab, "Start over") }
+    8 => press(tab, "Open tree 2")
     else => tab.reload()
   }
 }

@@ -83,5 +83,5 @@ view LogTable(logs: [Log]) {
   live table = data_table.table(@rows, row => row.number, columns)
 
   <data_table.Table table={@table} label="Logs" cards={false} class="logs"/>
-  if @table.page_count > 1 { <data_table.Footer table={@table}/> }
+  if @table.page_count > 1 { <data_table.Footer table={@table} class="pager"/> }
 }

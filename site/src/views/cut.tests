@@ -1,5 +1,5 @@
 import test_tabs { BrowserTab, css, open_tab }
-import ../helpers { corners_of, enter_rot, rot, sight }
+import ../helpers { corners_of, enter_rot, press, rot, sight }
 
 with test_tabs
 
@@ -51,7 +51,7 @@ test "the page says why else there may be no logs" {
   expect tab.is_visible(
     "The tree is too short. The stump, the trim and a log of 4.10 m need 4.50 m."
   )
-  for length in ["4.10", "4.70", "5.30"] { tab.click("Remove: {length} m") }
+  for length in ["4.10", "4.70", "5.30"] { press(tab, "Remove: {length} m") }
   expect tab.is_visible("Add a length that the mill will take.")
   sight(tab, "4", "0", "0")
   expect tab.is_visible("There's nothing to cut until the sighting makes a tree.")
@@ -62,7 +62,7 @@ test "a long list of logs is in pages, and comes back when it gets short" {
   sight(tab, "40", "0", "45")
   tab.type("Log lengths", "1")
   tab.press("enter")
-  for length in ["4.10", "4.70", "5.30"] { tab.click("Remove: {length} m") }
+  for length in ["4.10", "4.70", "5.30"] { press(tab, "Remove: {length} m") }
   expect tab.texts(css("#log-count")) == ["28"]
   tab.click("Next page")
   expect tab.texts(css("td:first-child")) == ["26", "27", "28"]
@@ -132,7 +132,7 @@ test "rot is refused past its limits, outlasts an example, and goes on starting 
   expect rot(tab) == "10"
   tab.click("Start over")
   expect rot(tab) == "0"
-  for _ in 0..2 { tab.click("Undo") }
+  for _ in 0..2 { press(tab, "Undo") }
   expect rot(tab) == "10"
   tab.click("Undo")
   expect rot(tab) == "0" and tab.is_disabled("Undo")

@@ -1,5 +1,5 @@
 import test_tabs { BrowserTab, css, open_tab, wait }
-import ../helpers { corners_of, sight }
+import ../helpers { corners_of, press, sight }
 
 with test_tabs
 
@@ -56,7 +56,7 @@ test "the range of logs takes in an error that falls between the nine cases" {
   sight(tab, "22", "-9", "41")
   tab.type("Girth at chest height", "140")
   tab.type("Taper", "0.7")
-  for length in ["4.10", "4.70", "5.30"] { tab.click("Remove: {length} m") }
+  for length in ["4.10", "4.70", "5.30"] { press(tab, "Remove: {length} m") }
   add_lengths(tab, ["3.7", "5"])
   expect tab.texts(css("#cases .logs")) == List.filled(9, "4 logs")
   expect tab.texts(css("#log-count, #log-count + .doubt")) == ["4", "4 to 5 with 1.0° of error"]

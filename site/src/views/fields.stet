@@ -1,6 +1,7 @@
 // A field for one of the survey's numbers.
 import ../drawing/shapes { Point }
 import ../field_book
+import ../presses
 import ../rules/entries { Entry }
 
 // A slider covers the usual values. Its field takes the unusual ones too.
@@ -50,6 +51,8 @@ view EntrySlider(entry: Entry, range: Slider) {
   var finger = Finger.away
 
   fn slide_to(value: Int) {
+    // A finger moves the thumb even if its press was dropped.
+    if presses.is_second_half { return }
     match @finger {
       :away | :sliding => field_book.adjust(entry.set(field_book.survey, value))
       :undecided(from, _) => @finger = :undecided(from, value)

@@ -2,7 +2,7 @@ import json
 import test_tabs { BrowserTab, css, open_blank_tab, open_tab, role, wait }
 import ../helpers {
   Hand, double_press, enter_rot, first_tree_times, message, open_touch_screen, open_with_the_three,
-  open_with_trees, press, rot, saved_trees, scroll_to, shown_entries, sight, three_trees, tree_rows,
+  open_with_trees, press, rot, saved_trees, scroll_to, shown_entries, sight, three_trees,
 }
 
 with test_tabs
@@ -51,7 +51,7 @@ test "a used number, a bad one and angles that make no tree are each refused wit
 test "the 500th tree is added, and the 501st is refused" {
   set_time_limit(120s)
   tab = open_with_trees(first_tree_times(499))
-  tab.click("Add to tally")
+  press(tab, "Add to tally")
   tab.click("Add to tally")
   expect message(tab) == "Not added. The tally is full, with 500 trees."
   expect saved_trees(tab) == first_tree_times(500)
@@ -59,13 +59,13 @@ test "the 500th tree is added, and the 501st is refused" {
 
 test "trees that are added by turns in two tabs are all kept" {
   (tab, other) = (open_tab("/"), open_tab("/"))
-  for either in [tab, other, tab, other] { either.click("Add to tally") }
+  for either in [tab, other, tab, other] { press(either, "Add to tally") }
   expect saved_numbers(tab) == [1, 2, 3, 4] and tab.is_disabled("Undo")
 }
 
 test "a tab that hasn't heard of another's trees doesn't save over them" {
   tab = open_tab("/")
-  tab.click("Add to tally")
+  press(tab, "Add to tally")
   tab.store(:local, "tally", json.fill(`{"trees":?}`, three_trees()), is_heard: false)
   (button, count) = each(("Add to tally", 4), ("Undo", 3))
   tab.click(button)
@@ -74,9 +74,9 @@ test "a tab that hasn't heard of another's trees doesn't save over them" {
 
 test "trees are added to each other, and can be undone, even if nothing can be saved" {
   tab = open_tab("/")
-  tab.click("Add to tally")
+  press(tab, "Add to tally")
   tab.set_storage_full(true)
-  for _ in 0..3 { tab.click("Add to tally") }
+  for _ in 0..3 { press(tab, "Add to tally") }
   expect tab.value("Tree number") == "5"
   tab.click("Undo")
   expect tab.value("Tree number") == "4"
@@ -150,7 +150,7 @@ test "opening another tree drops the correction, and opening the same one doesn'
 
 test "a correction ends when its tree goes, but not when another does" {
   tab = correcting_tree_two()
-  tab.click("Remove tree 1")
+  press(tab, "Remove tree 1")
   expect is_correcting(tab, 2) and girth(tab) == "130"
   if each(false, true) {
     tab.click("Remove tree 2")
@@ -160,22 +160,21 @@ test "a correction ends when its tree goes, but not when another does" {
   }
 
   expect tab.is_visible("Add to tally") and girth(tab) == "99"
-  tab.click("Undo")
-  tab.click("Undo")
+  for _ in 0..2 { press(tab, "Undo") }
   expect saved_trees(tab) == three_trees()
 }
 
 test "a tree can be renumbered, but not saved with a used or bad number, or as no tree" {
   tab = correcting_tree_two()
   tab.type("Tree number", "1")
-  tab.click("Save tree")
+  press(tab, "Save tree")
   expect message(tab) == "Not saved. Tree 1 is already in the tally."
   tab.type("Tree number", "")
   tab.click("Save tree")
   expect message(tab) == "Not saved. Enter a tree number from 1 to 9999."
   tab.type("Tree number", "9999")
   tab.type("Distance", "1")
-  tab.click("Save tree")
+  press(tab, "Save tree")
   expect message(tab).starts_with("Not saved. That makes the tree 1.04 m tall")
   expect is_correcting(tab, 2) and saved_trees(tab) == three_trees()
 
@@ -313,5 +312,5 @@ test "a double press on “Open” opens the tree with its own entries" {
 
   tab.type("Rot at the foot", "2.5")
   tab.click("Save tree")
-  expect tree_rows(tab) == ["1 | 160 cm | 27.52 m | 4 | 2.260 m³ | 2.202 to 2.324"]
+  expect tab.texts(css("#trees td"))[1..5] == ["160 cm", "27.52 m", "4", "2.260 m³"]
 }

@@ -191,7 +191,9 @@ view TreeTable() {
       }
     }
   </data_table.Table>
-  if @table.page_count > 1 { <data_table.Footer table={@table} label="Pages of trees"/> }
+  if @table.page_count > 1 {
+    <data_table.Footer table={@table} label="Pages of trees" class="pager"/>
+  }
 }
 
 view RowButtons(number: Number) {

@@ -1,8 +1,8 @@
 import json
 import test_tabs { BrowserTab, css, open_blank_tab, open_tab, wait }
 import ../helpers {
-  add_tree, enter_rot, first_tree_times, open_with_the_three, open_with_trees, pile_rows, rot,
-  steep_tree, three_trees, tree_rows,
+  add_tree, enter_rot, first_tree_times, open_with_the_three, open_with_trees, pile_rows, press,
+  rot, steep_tree, three_trees, tree_rows,
 }
 
 with test_tabs
@@ -114,8 +114,7 @@ test "removing a tree and clearing the tally are each one step of Undo" {
   tab.click("Clear")
   expect tab.is_visible("The tally is empty.") and tree_rows(tab) == []
 
-  tab.click("Undo")
-  tab.click("Undo")
+  for _ in 0..2 { press(tab, "Undo") }
   expect helpers.totals(tab) == "3 | 8 | 3.843 m³ | 3.739 to 3.931"
 }
 
@@ -123,7 +122,7 @@ test "clearing asks again if another tab has added a tree meanwhile" {
   (tab, other) = (open_with_the_three(), open_tab("/"))
   tab.click("Clear the tally")
   other.click("Add to tally")
-  tab.click("Clear")
+  press(tab, "Clear")
   expect tab.is_visible("That removes 4 trees.") and helpers.saved_trees(other).size == 4
   tab.click("Clear")
   expect helpers.saved_trees(other) == []
@@ -188,4 +187,17 @@ test "a full tally fits a touch screen of any usual width, with a tree open" {
       expect not tab.overflows_horizontally(css(part))
     }
   }
+}
+
+test "quick presses on “Next page” each turn a page" {
+  set_time_limit(120s)
+  tab = open_with_trees(first_tree_times(100))
+  wait(1s)
+  if each(false, true) {
+    tab.double_click("Next page")
+  } else {
+    for _ in 0..2 { tab.press_in("Next page", "enter") }
+  }
+
+  expect tab.texts(css("#trees td:first-child"))[0] == "51"
 }

@@ -1,4 +1,5 @@
 import test_tabs { BrowserTab, css, open_tab }
+import ../helpers { press }
 
 with test_tabs
 
@@ -28,11 +29,10 @@ test "a number is undone as a whole, however many keys it took" {
 
 test "choosing the same thing twice is one step, and starting over can be undone" {
   tab = open_tab("/")
-  tab.click("Too close")
-  tab.click("Too close")
+  for _ in 0..2 { press(tab, "Too close") }
   tab.click("Start over")
   expect tab.value("Distance") == "24"
-  tab.click("Undo")
+  press(tab, "Undo")
   expect tab.value("Distance") == "7"
   tab.click("Undo")
   expect tab.is_disabled("Undo")
@@ -51,4 +51,10 @@ test "on a phone too, the examples are called examples" {
   tab = open_tab("/")
   tab.resize(360, 740)
   expect tab.is_visible("Examples")
+}
+
+test "a quick press on another button counts" {
+  tab = open_tab("/")
+  for button in ["Too close", "Undo", "Redo"] { tab.click(button) }
+  expect tab.value("Distance") == "7" and tab.is_disabled("Redo")
 }

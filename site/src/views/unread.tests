@@ -1,5 +1,5 @@
 import test_tabs { BrowserTab, css, open_blank_tab, open_tab, role }
-import ../helpers { open_with_trees, saved_trees, three_trees }
+import ../helpers { open_with_trees, press, saved_trees, three_trees }
 
 with test_tabs
 
@@ -8,7 +8,7 @@ fn has_notice(tab: BrowserTab, part: Str) -> Bool {
 }
 
 fn offered_text(tab: BrowserTab, part: Str) -> Text? {
-  tab.click("Download the {part}'s text")
+  press(tab, "Download the {part}'s text")
   tab.downloads().last()?.text()
 }
 
@@ -36,7 +36,7 @@ test "a damaged tally's text is on offer until it's discarded, even once she beg
   tab.store(:local, "tally", text)
   tab.visit("/")
   added = each(0, 2)
-  for _ in 0..added { tab.click("Add to tally") }
+  for _ in 0..added { press(tab, "Add to tally") }
   expect offered_text(tab, "tally") == text
   tab.click("Discard it")
   tab.click("Keep")
