@@ -314,3 +314,44 @@ test "a double press on “Open” opens the tree with its own entries" {
   tab.click("Save tree")
   expect tab.texts(css("#trees td"))[1..5] == ["160 cm", "27.52 m", "4", "2.260 m³"]
 }
+
+test "a refused rot stops “Add to tally” and “Save tree”, and the message says what it still is" {
+  tab = open_tab("/")
+  tab.type("Rot at the foot", "250")
+  press(tab, "Add to tally")
+  expect running_total(tab) == "The tally is empty."
+  expect message(tab)
+    == "Not added. Rot at the foot was refused, and is still 0 m. "
+      + "Press again to add the tree as shown."
+  tab.type("Rot at the foot", "2.5")
+  press(tab, "Add to tally")
+  expect running_total(tab) == "Tally: 1 tree, 4 logs, 2.260 m³"
+
+  press(tab, "Open tree 1")
+  tab.type("Rot at the foot", "250")
+  press(tab, "Save tree")
+  expect is_correcting(tab, 1) and rot(tab) == "2.5"
+  expect message(tab)
+    == "Not saved. Rot at the foot was refused, and is still 2.5 m. "
+      + "Press again to save the tree as shown."
+}
+
+test "a refused girth stops one press, even a double one after she has gone on to another field" {
+  tab = open_tab("/")
+  tab.type("Girth at chest height", "1600")
+  tab.type("Rot at the foot", "1")
+  tab.double_click("Add to tally")
+  expect running_total(tab) == "The tally is empty."
+  expect message(tab).contains("Girth at chest height was refused, and is still 160 cm.")
+  wait(1s)
+  press(tab, "Add to tally")
+  expect tab.texts(css("#trees td"))[..5] == ["1", "160 cm", "27.52 m", "5", "2.550 m³"]
+}
+
+test "typing that's called off by Escape stops nothing" {
+  tab = open_tab("/")
+  tab.type("Girth at chest height", "1600")
+  tab.press("escape")
+  press(tab, "Add to tally")
+  expect running_total(tab) == "Tally: 1 tree, 5 logs, 2.695 m³"
+}
