@@ -1,9 +1,13 @@
 import json
+import random
 import test_tabs { BrowserTab, css, open_blank_tab, open_tab, role, wait }
 import ../helpers {
   Hand, double_press, enter_rot, first_tree_times, message, open_touch_screen, open_with_the_three,
-  open_with_trees, press, rot, saved_trees, scroll_to, shown_entries, sight, three_trees,
+  open_with_trees, press, rot, saved_texts, saved_trees, scroll_to, shown_entries, sight,
+  three_trees,
 }
+import ../rules/entries { Entry }
+import ../rules/examples
 
 with test_tabs
 
@@ -354,4 +358,105 @@ test "typing that's called off by Escape stops nothing" {
   tab.press("escape")
   press(tab, "Add to tally")
   expect running_total(tab) == "Tally: 1 tree, 5 logs, 2.695 m³"
+}
+
+const tree_entries: List<Entry> = [:distance, :top, :base, :girth, :taper, :crown, :rot]
+
+fn leave_field(tab: BrowserTab, edit dice: random.Rng) {
+  tab.press(if dice.below(2) == 0 { "enter" } else { "tab" })
+}
+
+// Takes one step, and keeps count of the entries that she has had refused and not mended.
+fn fumble(tab: BrowserTab, edit unmended: Set<Entry>, edit dice: random.Rng) {
+  entry = if dice.below(2) == 0 { tree_entries[dice.below(7)] } else { Entry.all[dice.below(11)] }
+  good = entry.quantity.write(entry.get(examples.first_survey) + dice.below(2))
+  match dice.below(14) {
+    0..=5 => {
+      tab.type(entry.label, ["9999", "x", "1.234"][dice.below(3)])
+      leave_field(tab, edit dice)
+      if tree_entries.has(entry) { unmended.add(entry) }
+    }
+    6..=8 => {
+      mended = unmended.keys().first() else entry
+      tab.type(mended.label, tab.value(mended.label))
+      leave_field(tab, edit dice)
+      _ = unmended.swap_remove(mended)
+    }
+    9 | 10 => {
+      tab.type(entry.label, if dice.below(2) == 0 { good } else { "x" })
+      tab.press("escape")
+    }
+    11 => {
+      press(tab, "Open tree 1")
+      unmended = Set()
+    }
+    12 => if tab.is_visible("Cancel") {
+      press(tab, "Cancel")
+      unmended = Set()
+    }
+    else => {
+      tab.reload()
+      unmended = Set()
+    }
+  }
+}
+
+test "a press records nothing just when one of the tree's entries is refused and not mended" {
+  set_time_limit(480s)
+  tab = open_with_trees(three_trees()[..1].list())
+  var dice = random.new(11)
+  for _ in 0..30 {
+    var unmended = Set<Entry>()
+    for _ in 0..=dice.below(4) { fumble(tab, edit unmended, edit dice) }
+    button = if tab.is_visible("Cancel") { "Save tree" } else { "Add to tally" }
+    saved = saved_texts(tab)
+    if not unmended.is_empty() {
+      press(tab, button)
+      expect saved_texts(tab) == saved
+      for entry in Entry.all {
+        named = "{entry.label} was refused, and is still {tab.value(entry.label)}"
+        expect message(tab).contains(named) == unmended.has(entry)
+      }
+    }
+
+    press(tab, button)
+    expect saved_texts(tab) != saved
+    if button == "Add to tally" { press(tab, "Remove tree 2") }
+  }
+}
+
+test "a slider, a usual taper and an example each mend just the entries that they set" {
+  tab = open_tab("/")
+  for entry in [Entry.top, :girth, :taper] { tab.type(entry.label, "x") }
+  mended = each(Entry.top, Entry.girth, Entry.taper)
+  match mended {
+    :top => press(tab, "Base below eye")
+    :taper => press(tab, "Average")
+    else => tab.type("Girth at chest height slider", "2000")
+  }
+
+  press(tab, "Add to tally")
+  for entry in [Entry.top, :girth, :taper] {
+    expect message(tab).contains(entry.label) == (entry != mended)
+  }
+}
+
+test "“Start over” forgets a refusal, even if there's nothing else to take back" {
+  tab = open_tab("/")
+  tab.type("Rot at the foot", "250")
+  if each(false, true) { tab.press("enter") }
+  expect tab.is_enabled("Start over")
+  press(tab, "Start over")
+  expect tab.is_disabled("Start over")
+  press(tab, "Add to tally")
+  expect running_total(tab) == "Tally: 1 tree, 5 logs, 2.695 m³"
+}
+
+test "neither Undo nor another tab's edit mends a refused entry" {
+  (tab, other) = (open_tab("/"), open_tab("/"))
+  enter_rot(tab, "1")
+  tab.type("Rot at the foot", "250")
+  if each(false, true) { press(tab, "Undo") } else { press(other, "Stout") }
+  press(tab, "Add to tally")
+  expect saved_trees(tab) == [] and message(tab).contains("Rot at the foot was refused")
 }
