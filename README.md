@@ -120,6 +120,8 @@ These must always hold, and the list of what's proved says how each is checked:
 ## Slips of the hand
 
 - **A finger on a slider** changes its entry once it has moved sideways, or when it lifts after a tap. A swipe up or down only scrolls, and leaves no step of Undo. A drag that the browser interrupts is called off.
+- **A refused entry stops the next "Add to tally" or "Save tree",** if it's one of the tree's, and not the mill's or the error. The message names each such entry and what it still reads, and a later press records the tree as shown. Typing that's called off by Escape neither refuses nor mends.
+- **A good value mends a refusal,** whether it's typed, or comes from a slider, a drag, a usual taper or an example. Undo and Redo don't. "Open", "Start over", a reload and anything that cancels a correction forget it. A refusal belongs to the tab where it was typed.
 - **A double press on a button acts once,** by mouse, finger or key, and so does a held key. A press is the second half if it comes within half a second of the last, and is Enter or Space, or lands on the same button or within 40 pixels of the first. It then does nothing, whatever has come to be there. That goes for Undo and Redo too, so each step takes a press of its own. Only a table's buttons for paging count every press.
 
 ## The code

@@ -10,7 +10,7 @@ import extra/undo
 import widgets/toasts
 import ./rules/book { Book, Correction }
 import ./rules/entries { Entry }
-import ./rules/examples { Example }
+import ./rules/examples { Example, TaperPreset }
 import ./rules/misreading
 import ./rules/spread { Spread, spread_of }
 import ./rules/survey { Survey }
@@ -47,6 +47,18 @@ var unread_before_edit: Text? = none
 
 // The field that's being typed in, and its text, which may not be a number yet.
 var typing: (Entry, Text)? = none
+
+// That field, if its text would be refused.
+live mistyped: Entry? = if @typing is some((entry, text)) and entry.quantity.read(text) is none {
+  entry
+} else {
+  none
+}
+
+// The tree's entries that were refused, and have had no good value since.
+var unmended = Set<Entry>()
+
+pub live has_refusal = not @unmended.is_empty() or @mistyped?.is_of_tree() == true
 
 var opened_on_unread = @saved.is_unreadable
 
@@ -141,8 +153,14 @@ pub fn cancel_edit() {
 }
 
 pub fn finish_edit() {
-  if @typing is some((entry, text)) and entry.quantity.read(text) is none { explain_refusal(entry) }
+  if @mistyped is some(entry) {
+    refuse(entry)
+  } else if @typing is some((entry, _)) {
+    forget_refusals([entry])
+  }
+
   if @before_edit is some(before) and before != @survey {
+    forget_refusals(Entry.all.filter(entry => entry.get(before) != entry.get(@survey)))
     @history.record(Book { ..@book, survey: before })
   }
 
@@ -159,9 +177,21 @@ pub fn change(take next: Survey) {
   finish_edit()
 }
 
-// Records the entries under the typed number, or else the offered one. It fails with a Refusal.
+pub fn pick_taper(preset: TaperPreset) {
+  change(Entry.taper.set(@survey, preset.taper))
+  forget_refusals([:taper])
+}
+
+pub data Unmended { entries: List<Entry> }
+
+// Records the entries under the typed number, or else the offered one. It fails with a Refusal, or
+// just once with Unmended.
 pub fn record_tree(typed: Text?) -> Number {
   begin_step()
+  entries = Entry.all.filter(entry => @unmended.has(entry))
+  forget_refusals(entries)
+  if not entries.is_empty() { fail Unmended { entries } }
+
   tree = tree_of(@survey, typed else "{@offered_number}")
   take_step(@book.recording(tree))
   tree.number
@@ -170,6 +200,7 @@ pub fn record_tree(typed: Text?) -> Number {
 pub fn open_tree(number: Number) {
   begin_step()
   take_step(@book.opening(number))
+  forget_refusals(Entry.all)
 }
 
 pub fn close_tree() {
@@ -191,11 +222,13 @@ pub fn clear_tally(agreed: Tally) {
 pub fn show_example(example: Example) {
   begin_step()
   take_step(@book.showing(example))
+  forget_refusals([:distance, :top, :base])
 }
 
 pub fn start_over() {
   begin_step()
   take_step(@book.started_over())
+  forget_refusals(Entry.all)
 }
 
 // A tab that was asleep may not have heard of another's trees yet, and would save over them.
@@ -206,6 +239,9 @@ fn begin_step() {
 
 fn take_step(take next: Book) {
   if next == @book { return }
+
+  // What was refused in a correction goes with it.
+  if next.correction != @correction { forget_refusals(Entry.all) }
   @history.record(@book)
   store(next)
 }
@@ -247,10 +283,16 @@ pub fn discard_unread_tally() {
 
 // Another tab has made a change, and going back to before that would erase its work.
 fn forget_edits() {
+  if @mistyped is some(entry) { refuse(entry) }
   end_edit()
   @history.clear()
 }
 
-fn explain_refusal(entry: Entry) {
+fn forget_refusals(entries: [Entry]) {
+  for entry in entries { _ = @unmended.swap_remove(entry) }
+}
+
+fn refuse(entry: Entry) {
+  if entry.is_of_tree() { @unmended.add(entry) }
   toasts.show("{entry.label} wasn't changed. Enter {entry.quantity.allowed()}.", kind: :warning)
 }

@@ -33,7 +33,10 @@ pub fn drop_second_halves() {
   window.on_click(event => click(event), capture: true)
   window.on_pointerup(_ => await_second_half(), capture: true)
   window.on_keyup(_ => await_second_half(), capture: true)
-  window.on_pointercancel(_ => { @first = none; await_second_half() }, capture: true)
+  window.on_pointercancel(_ => {
+    @first = none
+    await_second_half()
+  }, capture: true)
 }
 
 fn begin(event: Event) {

@@ -51,6 +51,14 @@ pub table Entry | label: Str              | quantity: Quantity {
   error         | "Error in each angle"   | :error
 }
 
+// The rest are the mill's and the error, which aren't recorded with a tree.
+pub fn Entry.is_of_tree(self) -> Bool {
+  match self {
+    :distance | :top | :base | :girth | :taper | :crown | :rot => true
+    :minimum | :trim | :stump | :error => false
+  }
+}
+
 pub fn Entry.get(self, survey: Survey) -> Int {
   match self {
     :distance => survey.sighting.distance

@@ -1,6 +1,5 @@
 // The form for what the surveyor measures at the tree.
 import ../field_book
-import ../rules/entries { Entry }
 import ../rules/examples { TaperPreset }
 import ../rules/figures
 import ../rules/sighting { Sighting, Tape }
@@ -66,7 +65,7 @@ pub view Readings() {
           <button
             class="small"
             aria-pressed={preset.taper == @trunk.taper}
-            on.click={field_book.change(Entry.taper.set(field_book.survey, preset.taper))}
+            on.click={field_book.pick_taper(preset)}
           >
             {preset.label}
           </button>

@@ -1,6 +1,7 @@
 // The tree's number, and the buttons that record it in the tally.
-import ../field_book
+import ../field_book { Unmended }
 import ../rules/book { Book }
+import ../rules/entries { Entry }
 import ../rules/tally { Refusal, max_number, max_trees }
 import ./answer
 import ./tally_sheet { RunningTotal }
@@ -15,6 +16,12 @@ fn explain(refusal: Refusal) -> Text {
     :no_tree(problem) => answer.explain(problem, field_book.survey.sighting.span())
     :full => "The tally is full, with {max_trees} trees."
   }
+}
+
+fn explain_unmended(entry: Entry) -> Text {
+  (number, unit) = (entry.quantity.write(entry.get(field_book.survey)), entry.quantity.unit)
+  space = if unit == "°" or unit == "%" { "" } else { " " }
+  "{entry.label} was refused, and is still {number}{space}{unit}."
 }
 
 pub view CorrectionNotice() {
@@ -58,11 +65,15 @@ pub view TallyEntry() {
 
   fn record() {
     is_new = @open is none
-    number = field_book.record_tree(@typed) catch refusal {
-      return report(
-        "Not {if is_new { "added" } else { "saved" }}. {explain(refusal)}",
-        is_refusal: true,
-      )
+    number = field_book.record_tree(@typed) catch failure {
+      (verb, done) = if is_new { ("add", "added") } else { ("save", "saved") }
+      why = match failure {
+        Refusal(refusal) => explain(refusal)
+        Unmended(stop) =>
+          stop.entries.map(explain_unmended).join(" ") + " Press again to {verb} the tree as shown."
+      }
+
+      return report("Not {done}. {why}", is_refusal: true)
     }
 
     if is_new { @typed_for_new = none }

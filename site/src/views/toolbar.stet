@@ -25,7 +25,7 @@ pub view Toolbar() {
       </button>
       <button
         class="ghost"
-        disabled={field_book.book == field_book.book.started_over()}
+        disabled={field_book.book == field_book.book.started_over() and not field_book.has_refusal}
         on.click={field_book.start_over()}
       >
         "Start over"
