@@ -78,3 +78,30 @@ test "a tree that was open when the tally was damaged can be saved into a new on
   tab.click("Save tree")
   expect saved_trees(tab) == [three_trees()[1]] and tab.value("Distance") == "24"
 }
+
+fn discard(tab: BrowserTab) {
+  press(tab, "Discard it")
+  press(tab, "Discard")
+}
+
+test "a second damaged tally's text is on offer until it's discarded, and then the first's is" {
+  tab = open_tab("/")
+  tab.store(:local, "tally", "FIRST")
+  tab.reload()
+  for _ in 0..2 { press(tab, "Add to tally") }
+  whole = tab.stored(:local, "tally") else panic("nothing was saved")
+  cut = whole.first_bytes(whole.size - 9)
+  tab.store(:local, "tally", cut)
+  tab.reload()
+  press(tab, "Add to tally")
+  expect offered_text(tab, "tally") == cut
+  tab.reload()
+  expect offered_text(tab, "tally") == cut
+
+  discard(tab)
+  expect has_notice(tab, "tally") and offered_text(tab, "tally") == "FIRST"
+  discard(tab)
+  tab.reload()
+  expect not has_notice(tab, "tally")
+  expect tab.texts(css("#total-trees, #total-volume")) == ["1", "2.695 m³"]
+}
