@@ -1,3 +1,4 @@
+import random
 import test_tabs { BrowserTab, css, open_blank_tab, open_tab, role }
 import ../helpers { open_with_trees, press, saved_trees, three_trees }
 
@@ -104,4 +105,71 @@ test "a second damaged tally's text is on offer until it's discarded, and then t
   tab.reload()
   expect not has_notice(tab, "tally")
   expect tab.texts(css("#total-trees, #total-volume")) == ["1", "2.695 m³"]
+}
+
+test "whatever befalls the tally, each tab offers the newest text that she hasn't discarded" {
+  set_time_limit(480s)
+  tabs = [open_tab("/"), open_tab("/")]
+  var dice = random.new(12), kept = List<Text>()
+  for _ in 0..50 {
+    tab = tabs[dice.below(2)]
+    match dice.below(7) {
+      0..=2 => {
+        // The same text may come again.
+        text = "damage {dice.below(8)}"
+        tab.store(:local, "tally", text)
+        kept.retain(other => other != text)
+        kept.push(text)
+      }
+      3 | 4 => press(tab, "Add to tally")
+      5 => tab.reload()
+      else => if kept.pop() is not none { discard(tab) }
+    }
+
+    for either in tabs {
+      expect has_notice(either, "tally") == not kept.is_empty()
+      if kept.last() is some(newest) { expect offered_text(either, "tally") == newest }
+    }
+  }
+
+  while kept.pop() is some(newest) {
+    expect offered_text(tabs[0], "tally") == newest
+    discard(tabs[0])
+  }
+
+  expect not has_notice(tabs[0], "tally")
+}
+
+test "text that's damaged while she's asked about discarding another isn't discarded" {
+  tab = open_tab("/")
+  tab.store(:local, "tally", "first")
+  press(tab, "Discard it")
+  tab.store(:local, "tally", "second", is_heard: each(true, false))
+  press(tab, "Discard")
+  press(tab, "Add to tally")
+  expect offered_text(tab, "tally") == "second"
+  discard(tab)
+  expect not has_notice(tab, "tally")
+}
+
+test "texts that were set aside and never offered are offered now, newest first" {
+  tab = open_blank_tab()
+  for number in [2, 9, 10] { tab.store(:local, "tally.unread.{number}", "text {number}") }
+  tab.visit("/")
+  for number in [10, 9, 2] {
+    expect offered_text(tab, "tally") == "text {number}"
+    discard(tab)
+  }
+
+  expect not has_notice(tab, "tally")
+}
+
+test "a damaged tally's text isn't saved over if there's no room to keep it" {
+  tab = open_blank_tab()
+  tab.store(:local, "tally", "garbage")
+  tab.set_storage_full(true)
+  tab.visit("/")
+  press(tab, "Add to tally")
+  tab.reload()
+  expect offered_text(tab, "tally") == "garbage"
 }
