@@ -9,7 +9,7 @@ A forestry calculator that runs in the browser. It turns two sighting angles, a 
 
 The survey is saved in the browser as it's typed, and so is the tally. An edit can be undone until the page is reloaded, or another tab changes either.
 
-If the saved survey can't be read, the page shows the first example under a notice that says so. The notice and the saved text both stay until her first edit. One that's refused, called off or changes nothing doesn't count, and nor does adding or removing a tree, but opening one does. The tally is saved apart, so damage to one leaves the other. If the tally can't be read, she can begin another, and its notice and text stay until she discards them. Each notice offers its text as a download.
+If the saved survey can't be read, the page shows the first example under a notice that says so. The notice and the saved text both stay until her first edit. One that's refused, called off or changes nothing doesn't count, and nor does adding or removing a tree, but opening one does. The tally is saved apart, so damage to one leaves the other. If the tally can't be read, she can begin another, and its notice and text stay until she discards them. Each notice offers its text as a download. If several tallies have been damaged, the notice offers the newest text. "Discard it" discards just the one that was on offer, and the notice stays while there's another. As many are kept as the browser has room for, and a text that can't be kept isn't saved over.
 
     stet run --watch    # serves it at http://127.0.0.1:8080 (needs Node 22.15 or later)
     stet prove          # proves the claims
@@ -132,6 +132,7 @@ These must always hold, and the list of what's proved says how each is checked:
 | rules/proofs/ | The longer lemmas |
 | drawing/ | The drawings' geometry, where the figures go, and what a drag does |
 | field_book.stet | The saved survey and tally, the edit in progress and Undo |
+| kept_texts.stet | The texts of tallies that couldn't be read |
 | presses.stet | Drops the second half of a double press, for the whole page |
 | tally_figures.stet | The tally's figures, cut in the background if more than three trees need it |
 | views/ | The page's parts, each beside its styles and tests |

@@ -8,6 +8,7 @@ import storage
 import worker
 import extra/undo
 import widgets/toasts
+import ./kept_texts
 import ./rules/book { Book, Correction }
 import ./rules/entries { Entry }
 import ./rules/examples { Example, TaperPreset }
@@ -18,9 +19,6 @@ import ./rules/tally { Number, Tally, tree_of }
 
 const saved_as = "survey"
 const tally_saved_as = "tally"
-
-// A slot copies text that it couldn't read to this key, before it saves over it.
-const tally_kept_as = "tally.unread"
 
 // With no tree open, this is written just as a Survey is.
 data SavedSurvey { survey: Flat<Survey>, correction: Correction? }
@@ -33,9 +31,12 @@ live saved = storage.slot(saved_as, first_visit, on.outside_change: forget_edits
 // The tally is saved apart, so that a key or a move of a slider doesn't write it all out again.
 live saved_tally = storage.slot(tally_saved_as, Tally(), on.outside_change: forget_edits())
 
-live kept_tally = storage.slot(tally_kept_as, "", from_text: any_text)
+// The texts of tallies that couldn't be read and that she hasn't discarded, newest first.
+pub var unread_tallies = List<Text>()
 
-fn any_text(text: Str) -> Text? { text }
+live other_tabs = storage.watch(tally_saved_as, on.outside_change: read_tally_again())
+
+task find_unread_tallies { read_tally_again() }
 
 var history = undo.History<Book>.new()
 
@@ -71,7 +72,6 @@ pub live is_stand_in = @saved.is_unreadable
 pub live is_replacing_stand_in = @unread_before_edit is not none
 
 pub live has_unread_survey = @saved.is_unreadable
-pub live has_unread_tally = @saved_tally.is_unreadable or @kept_tally.found is not none
 
 live entered = if @is_stand_in { first_visit } else { @saved.value }
 
@@ -234,7 +234,7 @@ pub fn start_over() {
 // A tab that was asleep may not have heard of another's trees yet, and would save over them.
 fn begin_step() {
   finish_edit()
-  @saved_tally.read_again()
+  read_tally_again()
 }
 
 fn take_step(take next: Book) {
@@ -267,18 +267,28 @@ pub fn step_forward() {
 
 pub fn unread_survey() -> Text? { Storage.get(:local, saved_as) }
 
-pub fn unread_tally() -> Text? {
-  if @saved_tally.is_unreadable { Storage.get(:local, tally_saved_as) } else { @kept_tally.found }
+fn damaged_tally() -> Text? {
+  if @saved_tally.is_unreadable { Storage.get(:local, tally_saved_as) } else { none }
 }
 
-pub fn discard_unread_tally() {
+// A damaged text is kept as soon as it's seen, since more damage could replace it before any save.
+fn read_tally_again() {
+  @saved_tally.read_again()
+  damaged = damaged_tally()
+  if damaged is some(text) { kept_texts.keep(text) }
+  @unread_tallies = kept_texts.all()
+
+  // There may have been no room to keep it.
+  if damaged is some(text) and not @unread_tallies.has(text) { @unread_tallies.insert(0, text) }
+}
+
+pub fn discard_unread_tally(text: Str) {
   begin_step()
-  if @saved_tally.is_unreadable {
-    // The slot wouldn't write a value that it has already.
-    _ = Storage.set(:local, tally_saved_as, json.encode(@tally.value))
-  } else {
-    _ = Storage.set(:local, tally_kept_as, none)
-  }
+
+  // The slot wouldn't write a value that it has already.
+  if damaged_tally() == text { _ = Storage.set(:local, tally_saved_as, json.encode(@tally.value)) }
+  kept_texts.discard(text)
+  read_tally_again()
 }
 
 // Another tab has made a change, and going back to before that would erase its work.

@@ -8,7 +8,7 @@ fn download(text: Text?, name: Str) {
   if text is some(found) { Files.download(File([found], name)) }
 }
 
-action ask_to_discard() {
+action ask_to_discard(text: Text) {
   skip if running
 
   agrees = await dialog.confirm(
@@ -19,13 +19,14 @@ action ask_to_discard() {
     is_destructive: true,
   )
 
-  if agrees { field_book.discard_unread_tally() }
+  if agrees { field_book.discard_unread_tally(text) }
 }
 
 pub view UnreadNotices() {
   // The notice waits for a drag to end, or the drawing would jump under the pointer.
   live is_example =
     field_book.is_stand_in or (field_book.is_replacing_stand_in and handles.is_dragging)
+  live kept_count = field_book.unread_tallies.size
 
   if @is_example or field_book.has_unread_survey {
     <div class="alert warning" role="alert">
@@ -42,13 +43,16 @@ pub view UnreadNotices() {
       </button>
     </div>
   }
-  if field_book.has_unread_tally {
+  if field_book.unread_tallies.first() is some(newest) {
     <div class="alert warning" role="alert">
-      <p>"Your saved tally couldn't be read. Its text is kept until you discard it."</p>
-      <button on.click={download(field_book.unread_tally(), "unreadable-tally.txt")}>
+      <p>
+        "Your saved tally couldn't be read. Its text is kept until you discard it."
+        if @kept_count > 1 { " This is the newest of {@kept_count} such texts." }
+      </p>
+      <button on.click={download(newest, "unreadable-tally.txt")}>
         "Download the tally's text"
       </button>
-      <button class="ghost" on.click={ask_to_discard()}>"Discard it"</button>
+      <button class="ghost" on.click={ask_to_discard(newest)}>"Discard it"</button>
     </div>
   }
 }

@@ -98,6 +98,7 @@ test "a second damaged tally's text is on offer until it's discarded, and then t
   expect offered_text(tab, "tally") == cut
   tab.reload()
   expect offered_text(tab, "tally") == cut
+  expect tab.has_text(role(:alert), "This is the newest of 2 such texts.")
 
   discard(tab)
   expect has_notice(tab, "tally") and offered_text(tab, "tally") == "FIRST"
