@@ -23,6 +23,9 @@ It's written in Stet, whose pages are experimental. It has been tried only in Ch
 - **The keyboard doesn't move the surveyor.** Every entry can be typed.
 - **Undo doesn't outlast a reload.** After "Start over" or an example, and then a reload, what she had entered is gone. So is a tree that was removed or cleared.
 - **Two tabs have to take turns.** If both change the tally within a few milliseconds, the browser may lose one of the changes.
+- **A button in the tally can miss its first press after a length is typed.** The length is added, and the next press works, unless it's quick enough to be half of a double press.
+- **A stalled connection can hold up the tally's figures,** and its download, when more than three trees have to be cut. They come once the connection answers or fails.
+- **A crash can lose the latest trees.** The browser puts off writing to disk for up to a minute, and the page gives no notice of what's gone.
 
 ## The rules, and what's proved
 
@@ -76,6 +79,9 @@ Page tests read the figures and drawings back, compare them with answers that we
 - **A tallied tree's entries change or go only when she saves it, removes it, clears the tally, undoes or redoes.**
 - **Once she has left the field of lengths, it shows just the lengths that are cut,** and a reload keeps them.
 - **No example is shown in place of her saved survey without a notice.** That's tested up to her first edit, which ends the notice. Opening a tallied tree counts as an edit.
+- **A swipe to scroll, or the second half of a double press on a button, never changes an entry or the tally.** Touch is only emulated in these tests. A swipe from the surveyor or a ring is a drag.
+- **No tree is recorded after one of its entries was refused,** until she has mended it or been stopped once, or the refusal is forgotten as "Slips of the hand" says.
+- **An unreadable tally's text can be downloaded until she discards that text,** once she has discarded any newer ones.
 - **Every figure in the drawing of the tree can be read,** on a phone or a wide screen. None covers other words, a ring or the surveyor, or is cut off.
 
 ## What the brief left open
