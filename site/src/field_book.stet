@@ -286,7 +286,10 @@ pub fn discard_unread_tally(text: Str) {
   begin_step()
 
   // The slot wouldn't write a value that it has already.
-  if damaged_tally() == text { _ = Storage.set(:local, tally_saved_as, json.encode(@tally.value)) }
+  if damaged_tally() == text {
+    _ = Storage.set(:local, tally_saved_as, json.encode(@tally.value))
+  }
+
   kept_texts.discard(text)
   read_tally_again()
 }

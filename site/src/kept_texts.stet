@@ -4,7 +4,9 @@
 // copies are found too.
 const first_key = "tally.unread"
 
-fn key_for(number: Int) -> Text { if number == 1 { first_key } else { "{first_key}.{number}" } }
+fn key_for(number: Int) -> Text {
+  if number == 1 { first_key } else { "{first_key}.{number}" }
+}
 
 fn number_of(key: Str) -> Int? {
   if key == first_key { 1 } else { key.strip_prefix("{first_key}.")?.parse_digits(10) }
