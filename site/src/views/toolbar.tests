@@ -1,5 +1,5 @@
-import test_tabs { BrowserTab, css, open_tab }
-import ../helpers { press }
+import test_tabs { BrowserTab, css, open_tab, wait }
+import ../helpers { Hand, open_touch_screen, press, press_spot, saved_trees, spot_of }
 
 with test_tabs
 
@@ -57,4 +57,101 @@ test "a quick press on another button counts" {
   tab = open_tab("/")
   for button in ["Too close", "Undo", "Redo"] { tab.click(button) }
   expect tab.value("Distance") == "7" and tab.is_disabled("Redo")
+}
+
+type Means = hand(Hand) | key(Text)
+
+const all_means: List<Means> = [:hand(:mouse), :hand(:finger), :key("enter"), :key("space")]
+
+fn open_for(means: Means) -> BrowserTab {
+  if means is :hand(:finger) { open_touch_screen() } else { open_tab("/") }
+}
+
+// She finds the button once, and goes on pressing that spot or key, whatever becomes of it.
+fn press_run(tab: BrowserTab, button: Str, means: Means, count: Int, pace: Duration) {
+  spot = spot_of(tab, button)
+  if means is :key(_) { tab.focus(button) }
+  for _ in 0..count {
+    match means {
+      :hand(hand) => press_spot(tab, spot, hand)
+      :key(key) => tab.press(key)
+    }
+
+    wait(pace)
+  }
+}
+
+fn enter(tab: BrowserTab, field: Str, typed: Str) {
+  tab.type(field, typed)
+  tab.press("enter")
+}
+
+fn tallied(tab: BrowserTab) -> (List<Int>, List<Text>) {
+  (saved_trees(tab).map(tree => Int(tree.number)), tab.texts(css("#total-logs, #total-volume")))
+}
+
+test "three quick presses of Undo bring back three trees, and two of Redo remove two" {
+  set_time_limit(240s)
+  (means, pace) = (all_means[each(0..4)], each(400ms, 100ms))
+  tab = open_for(means)
+  for _ in 0..4 { press(tab, "Add to tally") }
+  for number in [4, 3, 2] { press(tab, "Remove tree {number}") }
+  press_run(tab, "Undo", means, 3, pace)
+  wait(1s)
+  expect tallied(tab) == ([1, 2, 3, 4], ["20", "10.780 m³"])
+  press_run(tab, "Redo", means, 2, pace)
+  expect tallied(tab) == ([1, 2], ["10", "5.390 m³"])
+}
+
+test "a double click on Undo or Redo takes two steps" {
+  tab = open_tab("/")
+  typed = [("Distance", "20"), ("Taper", "2"), ("Crown", "20")]
+  for (field, text) in typed { enter(tab, field, text) }
+  tab.double_click("Undo")
+  expect typed.map(((field, _)) => tab.value(field)) == ["20", "1.1", "35"]
+  expect tab.texts(css("#height, #volume")) == ["22.93 m", "2.434 m³"]
+  wait(1s)
+  tab.double_click("Redo")
+  expect typed.map(((field, _)) => tab.value(field)) == ["20", "2", "20"]
+}
+
+test "ten quick presses of Undo or Redo take the three steps that there are, and do no more" {
+  set_time_limit(120s)
+  means = each(Means.hand(:mouse), Means.key("enter"))
+  tab = open_tab("/")
+  enter(tab, "Girth at chest height", "200")
+  for _ in 0..2 { press(tab, "Add to tally") }
+  press_run(tab, "Undo", means, 10, 200ms)
+  expect tab.is_visible("The tally is empty.") and tab.is_disabled("Undo")
+  expect tab.value("Girth at chest height") == "160"
+  wait(1s)
+  press_run(tab, "Redo", means, 10, 200ms)
+  expect tallied(tab).0 == [1, 2] and tab.texts(css("#total-volume")) == ["9.248 m³"]
+  expect tab.value("Girth at chest height") == "200" and tab.is_disabled("Redo")
+}
+
+test "a key that's held down on Undo takes one step" {
+  set_time_limit(120s)
+  key = each("enter", "space")
+  tab = open_tab("/")
+  for _ in 0..4 { press(tab, "Add to tally") }
+  tab.focus("Undo")
+  tab.key_down(key)
+  for _ in 0..20 {
+    wait(100ms)
+    tab.key_repeat(key)
+  }
+
+  tab.key_up(key)
+  expect tallied(tab) == ([1, 2, 3], ["15", "8.085 m³"])
+}
+
+test "quick presses on “Add to tally” or “Remove” still act once" {
+  tab = open_tab("/")
+  press_run(tab, "Add to tally", :hand(:mouse), 3, 400ms)
+  expect tallied(tab).0 == [1]
+  wait(1s)
+  for _ in 0..2 { press(tab, "Add to tally") }
+  press_run(tab, "Remove tree 1", :hand(:mouse), 2, 100ms)
+  expect tallied(tab) == ([2, 3], ["10", "5.390 m³"])
 }
