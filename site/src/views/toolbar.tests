@@ -1,5 +1,11 @@
+import random
 import test_tabs { BrowserTab, css, open_tab, wait }
-import ../helpers { Hand, open_touch_screen, press, press_spot, saved_trees, spot_of }
+import ../drawing/shapes { Point }
+import ../helpers {
+  Hand, open_touch_screen, press, press_spot, saved_texts, saved_trees, scroll_to, shown_entries,
+  spot_of,
+}
+import ../rules/tally { Tree }
 
 with test_tabs
 
@@ -154,4 +160,97 @@ test "quick presses on “Add to tally” or “Remove” still act once" {
   for _ in 0..2 { press(tab, "Add to tally") }
   press_run(tab, "Remove tree 1", :hand(:mouse), 2, 100ms)
   expect tallied(tab) == ([2, 3], ["10", "5.390 m³"])
+}
+
+fn entries_and_trees(tab: BrowserTab) -> (List<Text>, List<Tree>) {
+  (shown_entries(tab), saved_trees(tab))
+}
+
+// Takes a step of each kind, and returns what the page held at the start and after each one.
+fn make_history(tab: BrowserTab) -> List<(List<Text>, List<Tree>)> {
+  var states = List.filled(1, entries_and_trees(tab))
+  for button in [
+    "Stout", "Add to tally", "Too close", "Add to tally", "Open tree 1", "Slender", "Save tree",
+    "Remove tree 2", "Start over", "Base above eye",
+  ] {
+    press(tab, button)
+    states.push(entries_and_trees(tab))
+  }
+
+  states
+}
+
+test "runs of presses on Undo and Redo take a step for each, as far as there are steps" {
+  set_time_limit(240s)
+  (width, hand) = each((1280, Hand.mouse), (600, :mouse), (390, :finger))
+  tab = open_for(:hand(hand))
+  tab.resize(width, 844)
+  states = make_history(tab)
+  last = states.size - 1
+  var dice = random.new(width), at: Int = last
+  for _ in 0..30 {
+    is_back = at == last or (at > 0 and dice.below(2) == 0)
+    means = [Means.hand(hand), Means.key("enter"), Means.key("space")][dice.below(3)]
+    (count, pace) = (1 + dice.below(8), Duration.from_ms(dice.below(700)))
+    press_run(tab, if is_back { "Undo" } else { "Redo" }, means, count, pace)
+    at = if is_back { max(at - count, 0) } else { min(at + count, last) }
+    expect entries_and_trees(tab) == states[at]
+    expect (tab.is_disabled("Undo"), tab.is_disabled("Redo")) == (at == 0, at == last)
+  }
+}
+
+// On a phone, the examples are just above Undo and Redo, and "Start over" is beside Redo.
+fn open_with_steps_both_ways() -> BrowserTab {
+  tab = open_touch_screen()
+  for crown in 1..=6 { enter(tab, "Crown", "{crown}") }
+  for _ in 0..2 { press(tab, "Undo") }
+  scroll_to(tab, "Undo", 400.0)
+  tab
+}
+
+// Presses 4 px inside one button, at the point that's nearest to another's middle.
+fn press_beside(tab: BrowserTab, button: Str, neighbor: Str, hand: Hand) {
+  toward = spot_of(tab, neighbor)
+  box = tab.bounding_box(button)
+  x = toward.x.clamp(box.x + 4.0, box.x + box.width - 4.0)
+  y = toward.y.clamp(box.y + 4.0, box.y + box.height - 4.0)
+  press_spot(tab, Point { x, y }, hand)
+  wait(200ms)
+}
+
+test "a quick press that strays from Undo or Redo counts on the other, but on no other button" {
+  set_time_limit(120s)
+  hand = each(Hand.mouse, Hand.finger)
+  tab = open_with_steps_both_ways()
+  for (button, neighbor, crown) in [
+    ("Undo", "Redo", "3"), ("Redo", "Undo", "4"), ("Undo", "Redo", "3"),
+    ("Redo", "Start over", "4"), ("Start over", "Redo", "4"), ("Redo", "Start over", "5"),
+    ("Redo", "Start over", "6"), ("Redo", "Start over", "6"), ("Start over", "Redo", "6"),
+    ("Redo", "Undo", "6"), ("Undo", "Redo", "5"),
+  ] {
+    press_beside(tab, button, neighbor, hand)
+    expect tab.value("Crown") == crown
+  }
+}
+
+test "a second half that lands on Undo or Redo does nothing, and the presses after it count" {
+  set_time_limit(120s)
+  means = all_means[each(0..4)]
+  (button, crown) = each(("Undo", "2"), ("Redo", "6"))
+  tab = open_with_steps_both_ways()
+  before = saved_texts(tab)
+
+  // This example is showing already, so it makes no step and leaves those of Redo.
+  example = "Base below eye"
+  match means {
+    :hand(hand) => {
+      press_beside(tab, example, button, hand)
+      press_beside(tab, button, example, hand)
+    }
+    :key(_) => for pressed in [example, button] { press_run(tab, pressed, means, 1, 200ms) }
+  }
+
+  expect saved_texts(tab) == before
+  press_run(tab, button, means, 2, 200ms)
+  expect tab.value("Crown") == crown
 }
