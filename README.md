@@ -79,7 +79,8 @@ Page tests read the figures and drawings back, compare them with answers that we
 - **A tallied tree's entries change or go only when she saves it, removes it, clears the tally, undoes or redoes.**
 - **Once she has left the field of lengths, it shows just the lengths that are cut,** and a reload keeps them.
 - **No example is shown in place of her saved survey without a notice.** That's tested up to her first edit, which ends the notice. Opening a tallied tree counts as an edit.
-- **A swipe to scroll, or the second half of a double press on a button, never changes an entry or the tally.** Touch is only emulated in these tests. A swipe from the surveyor or a ring is a drag.
+- **A run of presses on Undo or Redo takes as many steps as there were presses,** as far as there are steps, at any pace.
+- **A swipe to scroll, or the second half of a double press on any other button, never changes an entry or the tally.** Touch is only emulated in these tests. A swipe from the surveyor or a ring is a drag.
 - **No tree is recorded after one of its entries was refused,** until she has mended it or been stopped once, or the refusal is forgotten as "Slips of the hand" says.
 - **An unreadable tally's text can be downloaded until she discards that text,** once she has discarded any newer ones.
 - **Every figure in the drawing of the tree can be read,** on a phone or a wide screen. None covers other words, a ring or the surveyor, or is cut off.
@@ -128,7 +129,8 @@ These must always hold, and the list of what's proved says how each is checked:
 - **A finger on a slider** changes its entry once it has moved sideways, or when it lifts after a tap. A swipe up or down only scrolls, and leaves no step of Undo. A drag that the browser interrupts is called off.
 - **A refused entry stops the next "Add to tally" or "Save tree",** if it's one of the tree's, and not the mill's or the error. The message names each such entry and what it still reads, and a later press records the tree as shown. Typing that's called off by Escape neither refuses nor mends.
 - **A good value mends a refusal,** whether it's typed, or comes from a slider, a drag, a usual taper or an example. Undo and Redo don't. "Open", "Start over", a reload and anything that cancels a correction forget it. A refusal belongs to the tab where it was typed.
-- **A double press on a button acts once,** by mouse, finger or key, and so does a held key. A press is the second half if it comes within half a second of the last, and is Enter or Space, or lands on the same button or within 40 pixels of the first. It then does nothing, whatever has come to be there. That goes for Undo and Redo too, so each step takes a press of its own. Only a table's buttons for paging count every press.
+- **Every press of Undo or Redo takes one step,** however soon it follows another press of either, by mouse, finger, Enter or Space. A double click takes two, and a held key one. Once there's no step left, further presses on that spot or of that key do nothing. A quick press that strays onto any other button, such as "Start over", is a second half.
+- **A double press on any other button acts once,** by mouse, finger or key, and so does a held key. A press is the second half if it comes within half a second of the last, and is Enter or Space, or lands on the same button or within 40 pixels of the first. It then does nothing, whatever has come to be there, even Undo or Redo. If she goes on pressing one of those two, the later presses count. A table's buttons for paging count every press.
 
 ## The code
 

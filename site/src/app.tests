@@ -328,6 +328,9 @@ test "the tests of double presses leave out no button" {
   expect tab.count(role(:button)) == ways_to_buttons.count(way => way.size == 1)
 }
 
+// Each press of these takes a step, as views/toolbar.tests checks.
+fn is_undo_or_redo(way: [Text]) -> Bool { way == ["Undo"] or way == ["Redo"] }
+
 fn expect_no_change(tab: BrowserTab, second_half: fn()) {
   before = (saved_texts(tab), tab.stored_keys(:local), tab.count(css("dialog")))
   second_half()
@@ -335,12 +338,13 @@ fn expect_no_change(tab: BrowserTab, second_half: fn()) {
   expect (saved_texts(tab), tab.stored_keys(:local), tab.count(css("dialog"))) == before
 }
 
-test "the second half of a double click or tap changes nothing, on any button" {
+test "the second half of a double click or tap changes nothing, on any button but Undo and Redo" {
   set_time_limit(480s)
   hand = each(Hand.mouse, Hand.finger)
   tab = if hand == :finger { open_touch_screen() } else { open_tab("/") }
   var dice = random.new(9)
   for way in ways_to_buttons {
+    if is_undo_or_redo(way) { continue }
     tab.resize([390, 600, 860, 1024, 1280][dice.below(5)], 844)
     fill_the_page(tab)
     button = way[way.size - 1]
@@ -356,12 +360,13 @@ test "the second half of a double click or tap changes nothing, on any button" {
   }
 }
 
-test "a key that's pressed again or held changes nothing more, on any button" {
+test "a key changes nothing more if it's held, or pressed again on any button but Undo and Redo" {
   set_time_limit(480s)
   (key, is_held) = each(("enter", false), ("enter", true), ("space", false))
   tab = open_tab("/")
   var dice = random.new(10)
   for way in ways_to_buttons {
+    if is_undo_or_redo(way) and not is_held { continue }
     fill_the_page(tab)
     for earlier in way[..way.size - 1] { press(tab, earlier) }
     tab.focus(way[way.size - 1])

@@ -1,4 +1,4 @@
-// Makes a double press of any button act once.
+// Makes a double press act once, on any button but Undo, Redo and those that turn a table's pages.
 //
 // The first half may rename the button, move it or scroll the page, so the second half can land on
 // anything. It's therefore dropped at the window, before any control hears it.
@@ -9,9 +9,12 @@ const double_press_time = 500ms
 // How many pixels apart the two halves may be.
 const double_press_reach = 40.0
 
-data Press { button: browser.Element, event: MouseEvent }
+data Press { button: browser.Element, event: Event }
 
-// The latest press, if it was on a button. A second half doesn't take its place.
+fn Press.is_undo_or_redo(self) -> Bool { @button.matches("#undo, #redo") }
+
+// The latest press, if it was on a button. A second half takes its place only if it lands on Undo
+// or Redo, so that the rest of a run of presses there counts.
 var first: Press? = none
 
 pub var is_second_half = false
@@ -42,7 +45,7 @@ pub fn drop_second_halves() {
 fn begin(event: Event) {
   @is_second_half = await_second_half.running and @first is some(press) and repeats(press, event)
   await_second_half.stop()
-  if not @is_second_half { @first = press_of(event) }
+  if not @is_second_half or is_on_undo_or_redo(event) { @first = press_of(event) }
   drop_if_second(event)
 }
 
@@ -54,7 +57,7 @@ fn press_key(event: KeyboardEvent) {
   drop_if_second(event)
 }
 
-// A key's button is known only here, since Enter in a field presses its form's.
+// Enter in a field presses its form's button, which is known only here.
 fn click(event: Event) {
   if @first is none { @first = press_of(event) }
   await_second_half()
@@ -62,20 +65,27 @@ fn click(event: Event) {
 }
 
 fn press_of(event: Event) -> Press? {
-  button = try event.target_element?.closest("button, [role=button]")
-  Press { button, event: try event.as<MouseEvent>() }
+  if event.as<KeyboardEvent>() is some(key) and not is_pressing(key) { return none }
+  Press { button: try event.target_element?.closest("button, [role=button]"), event }
 }
 
+fn is_pressing(event: KeyboardEvent) -> Bool { event.key == "Enter" or event.key == " " }
+
+fn is_on_undo_or_redo(event: Event) -> Bool { press_of(event)?.is_undo_or_redo() == true }
+
 fn repeats(press: Press, event: Event) -> Bool {
+  if press.is_undo_or_redo() and is_on_undo_or_redo(event) { return false }
   is_same_button = press.button.contains(event.target_element)
 
   // Turning a table's pages changes nothing, so each press counts.
   if is_same_button and press.button.matches(".pager button") { return false }
-  if event.as<KeyboardEvent>() is some(key) { return key.key == "Enter" or key.key == " " }
-  is_same_button or (event.as<MouseEvent>() is some(pointer) and is_near(pointer, press.event))
+  if event.as<KeyboardEvent>() is some(key) { return is_pressing(key) }
+  is_same_button or is_near(event, press.event)
 }
 
-fn is_near(one: MouseEvent, other: MouseEvent) -> Bool {
+fn is_near(later: Event, earlier: Event) -> Bool {
+  one = later.as<MouseEvent>() else return false
+  other = earlier.as<MouseEvent>() else return false
   (one.client_x - other.client_x).hypot(one.client_y - other.client_y) <= double_press_reach
 }
 

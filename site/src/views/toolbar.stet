@@ -17,10 +17,20 @@ pub view Toolbar() {
       }
     </div>
     <div class="history">
-      <button class="ghost" disabled={not field_book.can_undo} on.click={field_book.step_back()}>
+      <button
+        id="undo"
+        class="ghost"
+        disabled={not field_book.can_undo}
+        on.click={field_book.step_back()}
+      >
         <Icon name={icons.undo_2}/>"Undo"
       </button>
-      <button class="ghost" disabled={not field_book.can_redo} on.click={field_book.step_forward()}>
+      <button
+        id="redo"
+        class="ghost"
+        disabled={not field_book.can_redo}
+        on.click={field_book.step_forward()}
+      >
         <Icon name={icons.redo_2}/>"Redo"
       </button>
       <button

@@ -210,10 +210,9 @@ fn open_with_steps_both_ways() -> BrowserTab {
 
 // Presses 4 px inside one button, at the point that's nearest to another's middle.
 fn press_beside(tab: BrowserTab, button: Str, neighbor: Str, hand: Hand) {
-  toward = spot_of(tab, neighbor)
-  box = tab.bounding_box(button)
-  x = toward.x.clamp(box.x + 4.0, box.x + box.width - 4.0)
-  y = toward.y.clamp(box.y + 4.0, box.y + box.height - 4.0)
+  (box, other) = (tab.bounding_box(button), tab.bounding_box(neighbor))
+  x = (other.x + other.width / 2.0).clamp(box.x + 4.0, box.x + box.width - 4.0)
+  y = (other.y + other.height / 2.0).clamp(box.y + 4.0, box.y + box.height - 4.0)
   press_spot(tab, Point { x, y }, hand)
   wait(200ms)
 }
