@@ -136,6 +136,24 @@ test "ten quick presses of Undo or Redo take the three steps that there are, and
   expect tab.value("Girth at chest height") == "200" and tab.is_disabled("Redo")
 }
 
+fn page_top(tab: BrowserTab) -> F64 { tab.bounding_box(css("html")).y }
+
+test "once there's no step left, Space doesn't scroll the page until she presses something else" {
+  set_time_limit(120s)
+  pace = each(200ms, 1s)
+  tab = open_tab("/")
+  press(tab, "Stout")
+  for button in ["Undo", "Redo"] {
+    press_run(tab, button, :key("space"), 4, pace)
+    expect tab.is_disabled(button) and page_top(tab) == 0.0
+  }
+
+  press_run(tab, "Undo", :hand(:mouse), 1, 1s)
+  tab.press("space")
+  wait(1s)
+  expect page_top(tab) < 0.0
+}
+
 test "a key that's held down on Undo takes one step" {
   set_time_limit(120s)
   key = each("enter", "space")
