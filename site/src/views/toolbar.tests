@@ -204,6 +204,7 @@ test "runs of presses on Undo and Redo take a step for each, as far as there are
   tab = open_for(:hand(hand))
   tab.resize(width, 844)
   states = make_history(tab)
+  scroll_to(tab, "Undo", 400.0)
   last = states.size - 1
   var dice = random.new(width), at: Int = last
   for _ in 0..30 {
@@ -212,7 +213,7 @@ test "runs of presses on Undo and Redo take a step for each, as far as there are
     (count, pace) = (1 + dice.below(8), Duration.from_ms(dice.below(700)))
     press_run(tab, if is_back { "Undo" } else { "Redo" }, means, count, pace)
     at = if is_back { max(at - count, 0) } else { min(at + count, last) }
-    expect entries_and_trees(tab) == states[at]
+    expect entries_and_trees(tab) == states[at] and page_top(tab) == 0.0
     expect (tab.is_disabled("Undo"), tab.is_disabled("Redo")) == (at == 0, at == last)
   }
 }
