@@ -43,7 +43,8 @@ pub fn drop_second_halves() {
 }
 
 fn begin(event: Event) {
-  @is_second_half = await_second_half.running and @first is some(press) and repeats(press, event)
+  @is_second_half = @first is some(press)
+    and ((await_second_half.running and repeats(press, event)) or is_past_last_step(press, event))
   await_second_half.stop()
   if not @is_second_half or is_on_undo_or_redo(event) { @first = press_of(event) }
   drop_if_second(event)
@@ -81,6 +82,15 @@ fn repeats(press: Press, event: Event) -> Bool {
   if is_same_button and press.button.matches(".pager button") { return false }
   if event.as<KeyboardEvent>() is some(key) { return is_pressing(key) }
   is_same_button or is_near(event, press.event)
+}
+
+// The last step disables Undo or Redo, which then loses the focus. Further presses of that key are
+// dropped however late they come, or Space would scroll the page.
+fn is_past_last_step(press: Press, event: Event) -> Bool {
+  key = event.as<KeyboardEvent>()?.key else return false
+  press.is_undo_or_redo()
+    and press.event.as<KeyboardEvent>()?.key == key
+    and event.target_element?.matches("body, main") == true
 }
 
 fn is_near(later: Event, earlier: Event) -> Bool {
