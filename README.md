@@ -129,7 +129,7 @@ These must always hold, and the list of what's proved says how each is checked:
 - **A finger on a slider** changes its entry once it has moved sideways, or when it lifts after a tap. A swipe up or down only scrolls, and leaves no step of Undo. A drag that the browser interrupts is called off.
 - **A refused entry stops the next "Add to tally" or "Save tree",** if it's one of the tree's, and not the mill's or the error. The message names each such entry and what it still reads, and a later press records the tree as shown. Typing that's called off by Escape neither refuses nor mends.
 - **A good value mends a refusal,** whether it's typed, or comes from a slider, a drag, a usual taper or an example. Undo and Redo don't. "Open", "Start over", a reload and anything that cancels a correction forget it. A refusal belongs to the tab where it was typed.
-- **Every press of Undo or Redo takes one step,** however soon it follows another press of either, by mouse, finger, Enter or Space. A double click takes two, and a held key one. Once there's no step left, further presses on that spot or of that key do nothing, and Space doesn't scroll the page. A quick press that strays onto any other button, such as "Start over", is a second half.
+- **Every press of Undo or Redo takes one step,** however soon it follows another press of either, by mouse, finger, Enter or Space. A double click takes two, and a held key one. Once there's no step left, further presses on that spot or of that key do nothing, and Space doesn't scroll the page. A quick press that strays up to 40 pixels onto any other button, such as "Start over", does nothing either.
 - **A double press on any other button acts once,** by mouse, finger or key, and so does a held key. A press is the second half if it comes within half a second of the last, and is Enter or Space, or lands on the same button or within 40 pixels of the first. It then does nothing, whatever has come to be there, even Undo or Redo. If she goes on pressing one of those two, the later presses count. A table's buttons for paging count every press.
 
 ## The code
@@ -141,7 +141,7 @@ These must always hold, and the list of what's proved says how each is checked:
 | drawing/ | The drawings' geometry, where the figures go, and what a drag does |
 | field_book.stet | The saved survey and tally, the edit in progress and Undo |
 | kept_texts.stet | The texts of tallies that couldn't be read |
-| presses.stet | Drops the second half of a double press, for the whole page, and lets Undo and Redo count each one |
+| presses.stet | Drops the second half of a double press, for the whole page, but lets each press of Undo and Redo count |
 | tally_figures.stet | The tally's figures, cut in the background if more than three trees need it |
 | views/ | The page's parts, each beside its styles and tests |
 
