@@ -22,6 +22,8 @@ It's written in Stet, whose pages are experimental. It has been tried only in Ch
 
 - **The keyboard doesn't move the surveyor.** Every entry can be typed.
 - **Undo doesn't outlast a reload.** After "Start over" or an example, and then a reload, what she had entered is gone. So is a tree that was removed or cleared.
+- **Undo doesn't bring back a typed tree number.** If a tree is added as 57 and that's undone, the page offers its own number again.
+- **One key too many in "Log lengths" can change the mill.** Once the text there is empty, Backspace removes a length, and Enter can add one.
 - **Two tabs have to take turns.** If both change the tally within a few milliseconds, the browser may lose one of the changes.
 - **A button in the tally can miss its first press after a length is typed.** The length is added, and the next press works, unless it's quick enough to be half of a double press.
 - **A stalled connection can hold up the tally's figures,** and its download, when more than three trees have to be cut. They come once the connection answers or fails.
