@@ -76,6 +76,15 @@ fn lengths(tab: BrowserTab) -> List<Text> { tab.texts(css(".logs td:nth-child(2)
 
 fn volume(tab: BrowserTab) -> List<Text> { tab.texts(css("#volume, #volume + .doubt b")) }
 
+test "a broken top has no crown, so the logs run almost to its end" {
+  tab = open_tab("/")
+  tab.type("Crown", "0")
+  expect lengths(tab) == List.filled(5, "5.30 m")
+  expect volume(tab) == ["3.018 m³", "2.968 to 3.055"]
+  expect tab.texts(css("#log-count, #log-count + .doubt b")) == ["5", "5 to 6"]
+  expect account(tab) == "30 cm | 2,650 cm | 50 cm | 22 cm | 2,752 cm"
+}
+
 test "rot is counted as stump, and the best cut is found above it, also after a reload" {
   tab = open_tab("/")
   expect rot(tab) == "0"

@@ -460,3 +460,18 @@ test "neither Undo nor another tab's edit mends a refused entry" {
   press(tab, "Add to tally")
   expect saved_trees(tab) == [] and message(tab).contains("Rot at the foot was refused")
 }
+
+test "a refusal stops a press only in the tab where it was typed" {
+  (tab, other) = (open_tab("/"), open_tab("/"))
+  enter_rot(tab, "250")
+  press(other, "Add to tally")
+  expect message(other) == "Added tree 1 to the tally."
+
+  press(tab, "Add to tally")
+  expect saved_numbers(tab) == [1]
+  expect message(tab)
+    == "Not added. Rot at the foot was refused, and is still 0 m. "
+      + "Press again to add the tree as shown."
+  press(tab, "Add to tally")
+  expect saved_numbers(tab) == [1, 2] and running_total(tab) == "Tally: 2 trees, 10 logs, 5.390 m³"
+}

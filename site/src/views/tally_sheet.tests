@@ -2,8 +2,9 @@ import json
 import test_tabs { BrowserTab, css, open_blank_tab, open_tab, wait }
 import ../helpers {
   add_tree, enter_rot, first_tree_times, open_with_the_three, open_with_trees, pile_rows, press,
-  rot, steep_tree, three_trees, tree_rows,
+  rot, sight, steep_tree, three_trees, tree_rows,
 }
+import ../rules/examples
 
 with test_tabs
 
@@ -140,6 +141,60 @@ test "the download has a header and a row for each tree, and no totals" {
     "2,20,along the slope,50,8,120,1.1,35,0,14,10,1,2082,30,1590,30,432,0,0,3,1.148,1.105,1.170",
     "7,15,on the level,30,-5,45,1.1,35,0,14,10,1,997,30,0,0,967,0,0,0,0.000,0.000,0.000",
   ]
+}
+
+test "a mill with no lengths gets no logs from the tally, and the download has no columns for them" {
+  tab = open_tab("/")
+  press(tab, "Add to tally")
+  for length in ["4.10", "4.70", "5.30"] { press(tab, "Remove: {length} m") }
+  expect helpers.totals(tab) == "1 | 0 | 0.000 m³ | No change"
+  expect tab.has_text(css(".totals"), "The mill has no lengths.")
+  lines = download_lines(tab)
+  expect lines[0].contains(",Leftover top (cm),Volume (m3),")
+  expect lines[1..]
+    == ["1,24,on the level,41.9,-14,160,1.1,35,0,14,10,1,2752,30,0,0,2722,0.000,0.000,0.000"]
+
+  for _ in 0..3 { press(tab, "Undo") }
+  expect tab.texts(css("#total-logs, #total-volume")) == ["5", "2.695 m³"]
+}
+
+test "a length that a saved mill repeats is shown, totaled and downloaded once" {
+  var survey = examples.first_survey
+  survey.mill.lengths = [530, 410, 530]
+  tab = open_blank_tab()
+  tab.store(:local, "survey", json.encode(survey))
+  tab.visit("/")
+
+  // The field keeps the saved order, but the tally goes from the shortest.
+  expect tab.texts(css(".chip")) == ["5.30 m ×", "4.10 m ×"]
+  press(tab, "Add to tally")
+  expect pile_rows(tab) == ["4.10 m | 4 | 1.680 m³", "5.30 m | 1 | 1.000 m³"]
+  lines = download_lines(tab)
+  expect lines[0].contains("top (cm),Logs of 4.10 m (count),Logs of 5.30 m (count),Volume (m3),")
+  expect lines[1].ends_with(",2752,30,2170,50,502,4,1,2.680,2.634,2.750")
+}
+
+test "rot is tallied with the tape along the slope too" {
+  tab = open_tab("/")
+  press(tab, "Along the slope")
+  sight(tab, "20", "8", "50")
+  tab.type("Girth at chest height", "120")
+  tab.type("Rot at the foot", "1.5")
+  press(tab, "Add to tally")
+  expect tree_rows(tab) == ["1 | 120 cm | 20.82 m | 3 | 1.009 m³ | 0.966 to 1.039"]
+  expect download_lines(tab)[1..] == [
+    "1,20,along the slope,50,8,120,1.1,35,1.5,14,10,1,2082,150,1470,30,432,1,0,2,1.009,0.966,1.039",
+  ]
+}
+
+test "a tree that's rotten past its top is tallied as all stump" {
+  tab = open_tab("/")
+  tab.type("Distance", "5")
+  tab.type("Rot at the foot", "8")
+  press(tab, "Add to tally")
+  expect tree_rows(tab) == ["1 | 160 cm | 5.73 m | 0 | 0.000 m³ | No change"]
+  expect download_lines(tab)[1..]
+    == ["1,5,on the level,41.9,-14,160,1.1,35,8,14,10,1,573,573,0,0,0,0,0,0,0.000,0.000,0.000"]
 }
 
 test "rot is tallied with its tree, downloaded with it, and corrected by opening it" {
