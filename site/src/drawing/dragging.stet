@@ -23,8 +23,7 @@ pub fn Drag.sighting_at(self, to: Point) -> Sighting? {
     :base => aiming.with_base_raised(@sighting, up)
   }
 
-  _ = moved.height() catch _ { return none }
-  moved
+  if moved.makes_a_tree() { moved } else { none }
 }
 
 // The view holds still under the pointer, and only draws back if something would leave it.

@@ -76,6 +76,11 @@ pub fn Sighting.height(self) -> Height {
   span
 }
 
+pub fn Sighting.makes_a_tree(self) -> Bool {
+  _ = @height() catch _ { return false }
+  true
+}
+
 proof fn climb_mirrors(reach: F64, angle: Angle) {
   claim climb(reach, -angle) == -climb(reach, angle)
 }

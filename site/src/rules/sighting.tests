@@ -34,6 +34,12 @@ test "angles that make no tree are refused" {
   expect level(20_000, -899, 899).height() fails Problem.too_tall
 }
 
+test "a sighting makes a tree if it's over chest height, and at most 150 m" {
+  expect [130, 131, 15_000, 15_001].map(distance => level(distance, 0, 450).makes_a_tree())
+    == [false, true, true, false]
+  expect not level(2000, 450, -100).makes_a_tree()
+}
+
 // The law of sines reaches the height by way of the angle between the two lines of sight.
 test "the height agrees with the law of sines, to the nearest centimeter" (sighting: Sighting) {
   (base, top) = (F64(sighting.base).to_radians() / 10.0, F64(sighting.top).to_radians() / 10.0)

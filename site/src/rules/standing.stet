@@ -44,7 +44,7 @@ fn spots_along(sighting: Sighting, error: AngleError) -> List<Spot> {
 
 // It's none if the sighting makes no tree, or the error would take it past the vertical.
 pub fn advise(sighting: Sighting, error: AngleError) -> Advice? {
-  _ = sighting.height() catch _ { return none }
+  if not sighting.makes_a_tree() { return none }
   here = try spot_of(sighting, error)
   spots = (spots_along(sighting, error) + [here]).sorted_by(spot => spot.distance)
   least = try spots.map(spot => spot.doubt).min()

@@ -10,13 +10,8 @@ pub const max_trees = 500
 pub type Number = Int where 1 <= it <= max_number
 
 // Only what was measured is kept, since the figures depend on the mill and the error.
-pub data Tree { number: Number, sighting: Sighting, trunk: Trunk } where makes_a_tree(sighting)
+pub data Tree { number: Number, sighting: Sighting, trunk: Trunk } where sighting.makes_a_tree()
 pub Tree is Json
-
-fn makes_a_tree(sighting: Sighting) -> Bool {
-  _ = sighting.height() catch _ { return false }
-  true
-}
 
 pub type Tally { pub readonly trees: List<Tree> }
   claim @trees.size <= max_trees
