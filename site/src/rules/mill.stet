@@ -21,3 +21,14 @@ pub type Lengths = List<Length> where it.size <= max_lengths
 
 pub data Mill { lengths: Lengths, minimum: Minimum, trim: Trim, stump: Stump }
 pub Mill is Json
+
+// Each length once, in the order that they were saved. The page never repeats a length, but a saved
+// survey that was edited by hand may.
+pub fn Mill.distinct_lengths(self) -> List<Length> { Set.of(@lengths).keys() }
+
+// Each length once, from the shortest. The tally's totals and its download are in this order.
+pub fn Mill.sorted_lengths(self) -> List<Length> {
+  claim every length: Length { result.has(length) == @lengths.has(length) }
+
+  @distinct_lengths().sorted()
+}

@@ -14,7 +14,7 @@ fn header(stand: CutStand) -> List<Text> {
     "Height (cm)", "Stump (cm)", "Logs (cm)", "Trim (cm)", "Leftover top (cm)",
   ]
 
-  for length, _ in pile_up([], stand.mill) { names.push("Logs of {decimal(length, 2)} m (count)") }
+  for length in stand.mill.sorted_lengths() { names.push("Logs of {decimal(length, 2)} m (count)") }
   names + ["Volume (m3)", "Volume low (m3)", "Volume high (m3)"]
 }
 

@@ -21,7 +21,7 @@ pub fn pile_up(logs: [Log], mill: Mill) -> Map<Length, Pile> {
   claim result.values().sum(pile => pile.volume) == logs.sum(log => Int(log.volume))
 
   var piles = Map<Length, Pile>()
-  for length in mill.lengths.sorted() { piles[length] = Pile {} }
+  for length in mill.sorted_lengths() { piles[length] = Pile {} }
   for log in logs {
     edit pile = piles.get_or_insert(log.length, Pile {})
     pile.logs += 1

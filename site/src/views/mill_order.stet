@@ -68,8 +68,7 @@ view LengthsField() {
   // MultiSelect keeps its own text, and only a new key empties it.
   var times_cleared = 0
 
-  // A saved survey that was edited by hand may repeat a length.
-  live lengths = Set.of(field_book.survey.mill.lengths).keys()
+  live lengths = field_book.survey.mill.distinct_lengths()
   live is_full = @lengths.size == max_lengths
   live typed = judge(@text, @lengths)
 

@@ -10,7 +10,7 @@ import ../rules/figures { cubic_meters, decimal, grouped, meters }
 import ../rules/stand { CutTree }
 import ../rules/tally { Number, Tree }
 import ../rules/tally_csv
-import ../rules/totals { Totals, pile_up }
+import ../rules/totals { Totals }
 import ../tally_figures
 import ./answer { write_range }
 
@@ -129,7 +129,7 @@ const pile_columns: List<data_table.Column> = [
 ]
 
 view PileTable() {
-  live rows = pile_up([], field_book.survey.mill).keys().map(length => {
+  live rows = field_book.survey.mill.sorted_lengths().map(length => {
     pile = tally_figures.totals?.piles.get(length)
     PileRow {
       length: meters(length),
