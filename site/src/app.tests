@@ -1,9 +1,9 @@
 import json
 import random
-import test_tabs { BrowserTab, css, open_blank_tab, open_tab, role, wait }
+import test_tabs { BrowserTab, css, open_tab, role, wait }
 import ./helpers {
-  Hand, open_touch_screen, press, press_spot, saved_texts, scroll_to, shown_entries, sight, spot_of,
-  three_trees,
+  Hand, enter, main_figures, numbers, open_on, open_touch_screen, press, press_spot, saved_texts,
+  scroll_to, shown_entries, sight, spot_of, tally_text, three_trees,
 }
 import ./rules/figures
 import ./rules/mill { Mill }
@@ -13,11 +13,9 @@ import ./rules/survey { Survey }
 
 with test_tabs
 
-const main_figures = "#height, #volume, #log-count"
-
 test "the first visit shows a tree that's already measured" {
   tab = open_tab("/")
-  expect tab.texts(css(main_figures)) == ["27.52 m", "2.695 m³", "5"]
+  expect main_figures(tab) == ["27.52 m", "2.695 m³", "5"]
   expect tab.is_visible("50.9 cm across, 1.3 m up")
 }
 
@@ -71,7 +69,7 @@ test "a slider moves its field and the answer" {
   tab = open_tab("/")
   tab.type("Angle to the top slider", "409")
   expect tab.value("Angle to the top") == "40.9"
-  expect tab.texts(css(main_figures)) == ["26.77 m", "2.653 m³", "5"]
+  expect main_figures(tab) == ["26.77 m", "2.653 m³", "5"]
 }
 
 test "a slider's value is kept when the next edit is typed" {
@@ -103,7 +101,7 @@ test "angles that are the wrong way round are explained, and can be swapped" {
   tab = open_tab("/")
   tab.type("Angle to the top", "-14")
   tab.type("Angle to the base", "41.9")
-  expect tab.count(css(main_figures)) == 0
+  expect tab.count(css("#height, #volume, #log-count")) == 0
   expect tab.has_text(css(".answer"), "has to be higher than the angle to the base")
   tab.click("Swap the angles")
   expect tab.texts(css("#height")) == ["27.52 m"]
@@ -120,8 +118,7 @@ test "a height that can't be a tree's is refused" {
 test "the survey outlasts a reload, and reaches another tab" {
   (tab, other) = (open_tab("/"), open_tab("/"))
   other.type("Girth at chest height", "9")
-  tab.type("Distance", "12")
-  tab.press("enter")
+  enter(tab, "Distance", "12")
   tab.reload()
   expect tab.texts(css("#height")) == ["13.76 m"]
   expect other.texts(css("#height")) == ["13.76 m"]
@@ -130,15 +127,13 @@ test "the survey outlasts a reload, and reaches another tab" {
 test "the calculator still works if nothing can be saved" {
   tab = open_tab("/")
   tab.set_storage_full(true)
-  tab.type("Distance", "12")
-  tab.press("enter")
+  enter(tab, "Distance", "12")
   expect tab.texts(css("#height")) == ["13.76 m"]
 }
 
 test "saved text that breaks a limit is never used" {
   tab = open_tab("/")
-  tab.type("Distance", "12")
-  tab.press("enter")
+  enter(tab, "Distance", "12")
   tab.store(:local, "survey", (tab.stored(:local, "survey") else "").replace("1200", "0"))
   expect tab.texts(css("#height")) == ["13.76 m"]
   tab.reload()
@@ -155,9 +150,7 @@ test "the page fits a phone" {
 // A touch screen has larger words and buttons than a narrow window.
 test "the page and its drawing fit a touch screen of any usual width" {
   set_time_limit(120s)
-  tab = open_blank_tab()
-  tab.add_touch_screen()
-  tab.visit("/")
+  tab = open_touch_screen()
   for width in [360, 320, 375, 390, 430, 768] {
     tab.resize(width, 740)
     scene = tab.bounding_box(css("#scene"))
@@ -176,20 +169,6 @@ test "a phone shows every word that a wide screen does, but for each log's place
   expect wide.filter(text => not narrow.has(text)) == []
 }
 
-// Reads back figures such as "2,752 cm" as counts of their last decimal place.
-fn numbers(tab: BrowserTab, selector: Str, places: Int) -> List<Int> {
-  tab.texts(css(selector)).map(text => {
-    figures.read_decimal(text.cut(' ').0.replace(",", ""), places) else panic("{text}")
-  })
-}
-
-fn open_with(survey: Survey) -> BrowserTab {
-  tab = open_blank_tab()
-  tab.store(:local, "survey", json.encode(survey))
-  tab.visit("/")
-  tab
-}
-
 // Whether the range beside a main figure holds that figure, and the same one in each case.
 fn range_holds(tab: BrowserTab, figure: Str, in_cases: Str, places: Int) -> Bool {
   shown = numbers(tab, "{figure}, #cases {in_cases}", places)
@@ -204,7 +183,7 @@ fn range_holds(tab: BrowserTab, figure: Str, in_cases: Str, places: Int) -> Bool
 }
 
 fn expect_rules_kept(survey: Survey) {
-  tab = open_with(survey)
+  tab = open_on(survey: json.encode(survey))
   expect tab.count(css("#scene .triangle")) == 2
   [height] = numbers(tab, "#height", 2)[..] else {
     expect survey.appraise() is :refused(_)
@@ -301,14 +280,10 @@ test "a swipe to scroll changes nothing, even for a moment, whatever control it 
 // steps.
 fn fill_the_page(tab: BrowserTab) {
   tab.store(:local, "survey", none)
-  tab.store(:local, "tally", json.fill(`{"trees":?}`, three_trees()[..2]))
+  tab.store(:local, "tally", tally_text(three_trees()[..2]))
   tab.store(:local, "tally.unread", "garbage")
   tab.reload()
-  for crown in 1..=4 {
-    tab.type("Crown", "{crown}")
-    tab.press("enter")
-  }
-
+  for crown in 1..=4 { enter(tab, "Crown", "{crown}") }
   for _ in 0..2 { press(tab, "Undo") }
 }
 

@@ -1,7 +1,7 @@
 import json
 import random
-import test_tabs { BrowserTab, css, open_blank_tab, open_tab, role, wait }
-import ./helpers { corners_of, press, sight }
+import test_tabs { BrowserTab, css, open_tab, role, wait }
+import ./helpers { corners_of, main_figures, open_on, press, sight }
 
 with test_tabs
 
@@ -123,21 +123,12 @@ test "whatever she was in the middle of, typing in one field changes no other" {
 
 const notice = "Your saved survey couldn't be read, so this is an example."
 
-fn open_on(text: Str) -> BrowserTab {
-  tab = open_blank_tab()
-  tab.store(:local, "survey", text)
-  tab.visit("/")
-  tab
-}
-
 fn has_notice(tab: BrowserTab) -> Bool { tab.has_text(css("main"), notice) }
-
-fn main_figures(tab: BrowserTab) -> List<Text> { tab.texts(css("#height, #volume, #log-count")) }
 
 test "a saved survey that can't be read gets a notice, until her first edit" {
   too_stout = json.encode(examples.first_survey).replace("1600", "99999")
   text = each("garbage", "", "null", too_stout)
-  tab = open_on(text)
+  tab = open_on(survey: text)
   expect has_notice(tab) and main_figures(tab)[0] == "27.52 m"
   wait(1h)
   expect has_notice(tab)
@@ -160,7 +151,7 @@ test "a first visit has no notice, and nor does an example that she saved hersel
 }
 
 test "a refused number that passed through a good one is still explained, beside the notice" {
-  tab = open_on("garbage")
+  tab = open_on(survey: "garbage")
   tab.set_storage_full(each(false, true))
   tab.type("Distance", "250")
   expect has_notice(tab) and tab.value("Distance") == "250"
@@ -170,7 +161,7 @@ test "a refused number that passed through a good one is still explained, beside
 }
 
 test "an edit takes the example's place even if it can't be saved, and a reload says so again" {
-  tab = open_on("garbage")
+  tab = open_on(survey: "garbage")
   tab.set_storage_full(true)
   tab.type("Distance", "20")
   expect not has_notice(tab) and main_figures(tab)[0] == "22.93 m"
@@ -188,7 +179,7 @@ test "her own tree isn't called an example if the text is damaged while it's sho
 }
 
 test "the notice is above the answer, and doesn't move the drawing during a drag" {
-  tab = open_on("garbage")
+  tab = open_on(survey: "garbage")
   expect tab.bounding_box(role(:alert)).y < tab.bounding_box(css(".answer")).y
   scene = tab.bounding_box(css("#scene"))
   top = corners_of(tab, "#scene .top .triangle")[2]
@@ -222,7 +213,7 @@ test "whatever the damage, no example stands in unannounced until she has made a
   for _ in 0..12 {
     at = dice.below(hers.size)
     text = hers.first_bytes(at) + if dice.below(2) == 0 { "" } else { "#{hers[at + 1..]}" }
-    (tab, other) = (open_on(text), open_tab("/"))
+    (tab, other) = (open_on(survey: text), open_tab("/"))
     for _ in 0..4 {
       come_to_nothing(tab, edit dice)
       expect has_notice(tab) and has_notice(other) and tab.stored(:local, "survey") == text

@@ -2,20 +2,12 @@ import csv
 import random
 import test_tabs { BrowserTab, css, wait }
 import ./helpers {
-  enter_rot, open_with_trees, press, saved_trees, steep_tree, three_trees, tree_rows,
+  enter, numbers, open_with_trees, press, read_figure, saved_trees, steep_tree, three_trees,
+  tree_rows,
 }
 import ./rules/figures
 
 with test_tabs
-
-// Reads back a figure such as "1,347.500 m³" as a count of its last decimal place.
-fn number(text: Str, places: Int) -> Int {
-  figures.read_decimal(text.cut(' ').0.replace(",", ""), places) else panic("{text}")
-}
-
-fn numbers(tab: BrowserTab, selector: Str, places: Int) -> List<Int> {
-  tab.texts(css(selector)).map(text => number(text, places))
-}
 
 fn expect_sums_agree(tab: BrowserTab) {
   (logs, volumes) =
@@ -28,9 +20,9 @@ fn expect_sums_agree(tab: BrowserTab) {
   tab.click("Download CSV")
   file = csv.rows(tab.downloads().last()?.text() else "", ',')
   (rows, first_count) = (file[1..], 17)
-  expect rows.map(row => number(row[first_count + piles.size], 3)) == volumes
+  expect rows.map(row => read_figure(row[first_count + piles.size], 3)) == volumes
   for i, pile in piles {
-    expect rows.sum(row => number(row[first_count + i], 0)) == pile
+    expect rows.sum(row => read_figure(row[first_count + i], 0)) == pile
   }
 }
 
@@ -88,9 +80,9 @@ test "one tree's rot changes no other tree's figures, whether it's typed or save
     wait(2s)
     before = tree_rows(tab)
     index = dice.below(trees.size)
-    enter_rot(tab, figures.decimal(dice.below(1001), 2))
+    enter(tab, "Rot at the foot", figures.decimal(dice.below(1001), 2))
     tab.click("Open tree {trees[index].number}")
-    enter_rot(tab, figures.decimal(dice.below(1001), 2))
+    enter(tab, "Rot at the foot", figures.decimal(dice.below(1001), 2))
     expect tree_rows(tab) == before
 
     tab.click("Save tree")

@@ -1,5 +1,5 @@
 import test_tabs { BrowserTab, css, open_tab }
-import ../helpers { corners_of, enter_rot, press, rot, sight }
+import ../helpers { corners_of, enter, main_figures, press, rot, sight }
 
 with test_tabs
 
@@ -60,8 +60,7 @@ test "the page says why else there may be no logs" {
 test "a long list of logs is in pages, and comes back when it gets short" {
   tab = open_tab("/")
   sight(tab, "40", "0", "45")
-  tab.type("Log lengths", "1")
-  tab.press("enter")
+  enter(tab, "Log lengths", "1")
   for length in ["4.10", "4.70", "5.30"] { press(tab, "Remove: {length} m") }
   expect tab.texts(css("#log-count")) == ["28"]
   tab.click("Next page")
@@ -88,7 +87,7 @@ test "a broken top has no crown, so the logs run almost to its end" {
 test "rot is counted as stump, and the best cut is found above it, also after a reload" {
   tab = open_tab("/")
   expect rot(tab) == "0"
-  enter_rot(tab, "2.5")
+  enter(tab, "Rot at the foot", "2.5")
   if each(false, true) { tab.reload() }
   expect tab.texts(css("#height")) == ["27.52 m"]
   expect lengths(tab) == ["5.30 m", "5.30 m", "5.30 m", "4.10 m"]
@@ -102,7 +101,7 @@ test "rot is counted as stump, and the best cut is found above it, also after a 
 
 test "each drawing shows the rot as stump" {
   tab = open_tab("/")
-  enter_rot(tab, "2.5")
+  enter(tab, "Rot at the foot", "2.5")
   share = 2.5 / 27.52
   expect corners_of(tab, "#felled .piece.stump")[1].x.is_near(16.0 + 800.0 * share, 0.1)
 
@@ -120,9 +119,9 @@ test "each drawing shows the rot as stump" {
 test "the stump is the rot or the mill's, whichever is higher" {
   tab = open_tab("/")
   shown = css("#volume, #log-count, #account .stump dd")
-  enter_rot(tab, "0.3")
+  enter(tab, "Rot at the foot", "0.3")
   expect tab.texts(shown) == ["2.695 m³", "5", "30 cm"]
-  enter_rot(tab, "1")
+  enter(tab, "Rot at the foot", "1")
   expect tab.texts(shown) == ["2.550 m³", "5", "100 cm"]
   tab.type("Stump height", "120")
   expect tab.texts(shown) == ["2.512 m³", "4", "120 cm"]
@@ -130,10 +129,10 @@ test "the stump is the rot or the mill's, whichever is higher" {
 
 test "rot is refused past its limits, outlasts an example, and goes on starting over" {
   tab = open_tab("/")
-  enter_rot(tab, "10")
+  enter(tab, "Rot at the foot", "10")
   expect lengths(tab) == ["4.70 m", "4.10 m", "4.10 m"]
   expect volume(tab) == ["1.066 m³", "0.975 to 1.121"]
-  enter_rot(tab, each("10.01", "-1", "2.505"))
+  enter(tab, "Rot at the foot", each("10.01", "-1", "2.505"))
   expect tab.is_visible("Rot at the foot wasn't changed. Enter 0 to 10, in steps of 0.01.")
   expect rot(tab) == "10" and volume(tab)[0] == "1.066 m³"
 
@@ -150,19 +149,19 @@ test "rot is refused past its limits, outlasts an example, and goes on starting 
 test "if the rot leaves no room for a log, the reason says so" {
   tab = open_tab("/")
   sight(tab, "15", "-5", "30")
-  expect tab.texts(css("#height, #volume, #log-count")) == ["9.97 m", "1.288 m³", "2"]
-  enter_rot(tab, "6")
+  expect main_figures(tab) == ["9.97 m", "1.288 m³", "2"]
+  enter(tab, "Rot at the foot", "6")
   expect tab.texts(css("#no-logs"))
     == ["The tree is too short above the rot. The rot, the trim and a log of 4.10 m need 10.20 m."]
   expect account(tab) == "600 cm | 0 cm | 0 cm | 397 cm | 997 cm"
 
   // A log would end 9.70 m up, where the crown has narrowed 45.2 cm to 27/348 of that.
-  enter_rot(tab, "5.5")
+  enter(tab, "Rot at the foot", "5.5")
   expect tab.texts(css("#no-logs")) == [
     "The stem is too thin above the rot. Even a log of 4.10 m would be only 3.5 cm at its narrow end.",
   ]
 
-  enter_rot(tab, "10")
+  enter(tab, "Rot at the foot", "10")
   expect tab.has_text(css("#no-logs"), "The rot, the trim and a log of 4.10 m need 14.20 m.")
   expect account(tab) == "997 cm | 0 cm | 0 cm | 0 cm | 997 cm"
 }
@@ -170,7 +169,7 @@ test "if the rot leaves no room for a log, the reason says so" {
 test "rot that's within the mill's stump isn't blamed" {
   tab = open_tab("/")
   sight(tab, "4", "0", "45")
-  enter_rot(tab, "0.3")
+  enter(tab, "Rot at the foot", "0.3")
   expect tab.texts(css("#no-logs"))
     == ["The tree is too short. The stump, the trim and a log of 4.10 m need 4.50 m."]
 }

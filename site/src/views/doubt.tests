@@ -1,14 +1,7 @@
-import test_tabs { BrowserTab, css, open_tab, wait }
-import ../helpers { corners_of, press, sight }
+import test_tabs { css, open_tab, wait }
+import ../helpers { corners_of, enter, press, sight }
 
 with test_tabs
-
-fn add_lengths(tab: BrowserTab, lengths: [Str]) {
-  for length in lengths {
-    tab.type("Log lengths", length)
-    tab.press("enter")
-  }
-}
 
 test "each of the nine cases shows its answer, and how that differs" {
   tab = open_tab("/")
@@ -57,7 +50,7 @@ test "the range of logs takes in an error that falls between the nine cases" {
   tab.type("Girth at chest height", "140")
   tab.type("Taper", "0.7")
   for length in ["4.10", "4.70", "5.30"] { press(tab, "Remove: {length} m") }
-  add_lengths(tab, ["3.7", "5"])
+  for length in ["3.7", "5"] { enter(tab, "Log lengths", length) }
   expect tab.texts(css("#cases .logs")) == List.filled(9, "4 logs")
   expect tab.texts(css("#log-count, #log-count + .doubt")) == ["4", "4 to 5 with 1.0° of error"]
   tab.type("Angle to the top", "40.8")
@@ -67,7 +60,7 @@ test "the range of logs takes in an error that falls between the nine cases" {
 // The shortest tree has room for 18.61 m of logs and trim, and the tallest for 27.70 m.
 test "a range of logs that may be too wide says so, until the true one is found" {
   tab = open_tab("/")
-  add_lengths(tab, ["2.5", "3", "3.7", "6"])
+  for length in ["2.5", "3", "3.7", "6"] { enter(tab, "Log lengths", length) }
   tab.type("Error in each angle", "5")
   expect tab.texts(css("dd.doubt")) == [
     "21.82 to 33.91 with 5.0° of error",
@@ -91,7 +84,7 @@ test "an ordinary tree for a mill with eight lengths gets its true range of logs
   tab = open_tab("/")
   tab.click("Along the slope")
   sight(tab, "26.95", "-10.1", "41")
-  add_lengths(tab, ["2.5", "3", "3.7", "4", "6"])
+  for length in ["2.5", "3", "3.7", "4", "6"] { enter(tab, "Log lengths", length) }
   for (label, number) in [
     ("Girth at chest height", "241.8"), ("Taper", "1.23"), ("Crown", "4"),
     ("Minimum narrow end", "16.6"), ("Trim on each log", "15"), ("Stump height", "9"),

@@ -1,5 +1,5 @@
 import test_tabs { BrowserTab, css, wait }
-import ../helpers { open_touch_screen, scroll_to, shown_entries }
+import ../helpers { open_touch_screen, scroll_to, shown_entries, swipe }
 
 with test_tabs
 
@@ -13,14 +13,10 @@ fn thumb_of(tab: BrowserTab, slider: Str) -> F64 {
   8.0 + (tab.bounding_box(slider).width - 16.0) * (value - ends[0]) / (ends[1] - ends[0])
 }
 
-// Moves a finger from `x` on the target's middle line. Gives how many pixels the page has scrolled.
-fn swipe(tab: BrowserTab, target: Str, x: F64, right: F64, down: F64) -> F64 {
-  scroll_to(tab, target, 420.0)
-  box = tab.bounding_box(target)
-  tab.finger_down(target, x, box.height / 2.0)
-  tab.finger_move(target, x + right, box.height / 2.0 + down)
-  tab.finger_up()
-  box.y - tab.bounding_box(target).y
+// Brings the slider to the middle of the screen, and finds the point `x` along its track.
+fn on_track(tab: BrowserTab, slider: Str, x: F64) -> Point {
+  scroll_to(tab, slider, 420.0)
+  Point { x, y: tab.bounding_box(slider).height / 2.0 }
 }
 
 fn open_with_one_tree() -> BrowserTab {
@@ -37,7 +33,7 @@ test "a swipe up from a slider's track or thumb only scrolls" {
   for slider in sliders {
     thumb = thumb_of(tab, slider)
     for x in [270.0, thumb] {
-      expect swipe(tab, slider, x, 0.0, -200.0) > 100.0
+      expect swipe(tab, slider, on_track(tab, slider, x), down: -200.0) > 100.0
       expect shown_entries(tab) == entries and thumb_of(tab, slider) == thumb
     }
   }
@@ -56,7 +52,7 @@ test "a finger that drags the thumb sideways, or taps the track, makes one step 
   tab = open_touch_screen()
   slider = "Girth at chest height slider"
   (from, right) = each((thumb_of(tab, slider), 90.0), (thumb_of(tab, slider) + 90.0, 0.0))
-  expect swipe(tab, slider, from, right, 0.0) == 0.0
+  expect swipe(tab, slider, on_track(tab, slider, from), right: right) == 0.0
   girth = tab.value("Girth at chest height").to_int() else panic("that's no girth")
   expect 255 <= girth <= 270 and tab.value(slider) == "{girth * 10}"
   tab.click("Undo")
@@ -78,7 +74,7 @@ test "a drag that the browser takes over is called off, and what she had typed s
 test "after a swipe, the keys and the mouse still move the slider" {
   tab = open_touch_screen()
   slider = "Girth at chest height slider"
-  expect swipe(tab, slider, 270.0, 0.0, -200.0) > 100.0
+  expect swipe(tab, slider, on_track(tab, slider, 270.0), down: -200.0) > 100.0
   tab.press_in(slider, "right")
   expect tab.value("Girth at chest height") == "161"
   tab.point_at(slider, 2.0, 8.0)

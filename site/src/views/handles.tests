@@ -1,5 +1,5 @@
-import test_tabs { BrowserTab, css, open_blank_tab, open_tab, wait }
-import ../helpers { corners_of, sight }
+import test_tabs { BrowserTab, css, open_tab, wait }
+import ../helpers { corners_of, open_touch_screen, sight, swipe }
 
 with test_tabs
 
@@ -144,40 +144,23 @@ test "however crowded the scene is, a press in the middle of a ring takes hold o
   }
 }
 
-fn open_phone() -> BrowserTab {
-  tab = open_blank_tab()
-  tab.add_touch_screen()
-  tab.resize(390, 800)
-  tab.visit("/")
-  tab
-}
-
-// Gives how many pixels the page has scrolled.
-fn swipe(tab: BrowserTab, from: Point, down: F64) -> F64 {
-  before = tab.bounding_box(css("#scene")).y
-  tab.finger_down(css("#scene"), from.x, from.y)
-  tab.finger_move(css("#scene"), from.x, from.y + down)
-  tab.finger_up()
-  before - tab.bounding_box(css("#scene")).y
-}
-
 test "on a phone, a swipe from the sky scrolls the page" {
-  tab = open_phone()
-  expect swipe(tab, Point { x: 200.0, y: 150.0 }, -300.0) > 50.0
+  tab = open_touch_screen()
+  expect swipe(tab, css("#scene"), Point { x: 200.0, y: 150.0 }, down: -300.0) > 50.0
   expect tab.texts(css("#height")) == ["27.52 m"] and tab.is_disabled("Undo")
 }
 
 test "on a phone, a swipe from the top's ring lowers the top, and the page stays where it is" {
-  tab = open_phone()
+  tab = open_touch_screen()
 
   // The page has to be able to scroll that way.
   tab.scroll_by(css("h1"), 0.0, 100.0)
-  expect swipe(tab, corners_of(tab, "#scene .top .triangle")[2], 166.0) == 0.0
+  expect swipe(tab, css("#scene"), corners_of(tab, "#scene .top .triangle")[2], down: 166.0) == 0.0
   expect readings(tab) == ["24", "-14", "24.2"]
 }
 
 test "a second finger on the sky doesn't scroll the page from under a drag" {
-  tab = open_phone()
+  tab = open_touch_screen()
   top = corners_of(tab, "#scene .top .triangle")[2]
   tab.finger_down(css("#scene"), top.x, top.y)
   tab.finger_down(css("#scene"), 200.0, 200.0, finger: 2)
@@ -200,7 +183,7 @@ fn middles(tab: BrowserTab, selector: Str) -> List<Point> {
 // The short tree makes the surveyor far larger than her ring.
 test "a swipe drags if it starts on the surveyor or a ring, and scrolls from anywhere else" {
   set_time_limit(240s)
-  tab = open_phone()
+  tab = open_touch_screen()
   (distance, base, top) = each(("24", "-14", "41.9"), ("30", "-40", "-5"), ("3", "-28", "15"))
   sight(tab, distance, base, top)
   tab.scroll_by(css("#scene"), 0.0, -2000.0)
@@ -214,12 +197,14 @@ test "a swipe drags if it starts on the surveyor or a ring, and scrolls from any
   expect others.size >= 12
 
   for point in others {
-    expect swipe(tab, point, -150.0) > 20.0 and readings(tab) == [distance, base, top]
+    expect swipe(tab, css("#scene"), point, down: -150.0) > 20.0
+      and readings(tab) == [distance, base, top]
     tab.scroll_by(css("#scene"), 0.0, -2000.0)
   }
 
   for point in grips {
-    expect swipe(tab, point, -60.0) == 0.0 and readings(tab) != [distance, base, top]
+    expect swipe(tab, css("#scene"), point, down: -60.0) == 0.0
+      and readings(tab) != [distance, base, top]
     tab.click("Undo")
     wait(1s)
   }

@@ -1,13 +1,9 @@
 import random
 import test_tabs { BrowserTab, css, open_tab, role }
+import ../helpers { enter }
 import ../rules/figures { cubic_meters }
 
 with test_tabs
-
-fn add_length(tab: BrowserTab, typed: Str) {
-  tab.type("Log lengths", typed)
-  tab.press("enter")
-}
 
 fn listed(tab: BrowserTab) -> List<Text> {
   tab.texts(css(".chip")).map(chip => chip.replace(" ×", ""))
@@ -17,7 +13,7 @@ fn yield(tab: BrowserTab) -> List<Text> { tab.texts(css("#volume, #log-count")) 
 
 test "lengths can be typed, picked and removed, and the yield follows" {
   tab = open_tab("/")
-  add_length(tab, "2,15")
+  enter(tab, "Log lengths", "2,15")
   tab.press("down")
   tab.click(role(:option, "6.00 m"))
   expect tab.is_visible("Pick one, or type meters and press Enter or move on")
@@ -29,16 +25,16 @@ test "lengths can be typed, picked and removed, and the yield follows" {
 
 test "a length that's out of range or already listed isn't added" {
   tab = open_tab("/")
-  add_length(tab, "410")
+  enter(tab, "Log lengths", "410")
   expect tab.is_visible("Enter 1 to 20, in steps of 0.01.")
-  add_length(tab, "4.1")
+  enter(tab, "Log lengths", "4.1")
   expect tab.is_visible("That's already listed.")
   expect listed(tab) == ["4.10 m", "4.70 m", "5.30 m"]
 }
 
 test "a ninth length is refused" {
   tab = open_tab("/")
-  for length in ["1", "2", "3", "4", "5", "6"] { add_length(tab, length) }
+  for length in ["1", "2", "3", "4", "5", "6"] { enter(tab, "Log lengths", length) }
   expect tab.is_visible("Remove a length first. There can be 8.")
   expect listed(tab).size == 8
 }
@@ -103,7 +99,7 @@ test "a length that's refused, already listed or called off is cleared" {
 
 test "a ninth length is cleared with a message, and one of the eight without" {
   tab = open_tab("/")
-  for length in ["2.5", "3", "3.7", "4", "6"] { add_length(tab, length) }
+  for length in ["2.5", "3", "3.7", "4", "6"] { enter(tab, "Log lengths", length) }
   tab_away_from(tab, "4.7")
   expect tab.count(css(".toast")) == 0
   tab_away_from(tab, "5")
@@ -113,7 +109,7 @@ test "a ninth length is cleared with a message, and one of the eight without" {
 
 test "with eight lengths, she can remove one without losing what she has typed" {
   tab = open_tab("/")
-  for length in ["2.5", "3", "3.7", "4", "6"] { add_length(tab, length) }
+  for length in ["2.5", "3", "3.7", "4", "6"] { enter(tab, "Log lengths", length) }
   tab.type("Log lengths", "2")
   tab.click("Remove: 3.00 m")
   tab.press("tab")

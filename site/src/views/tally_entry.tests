@@ -1,10 +1,9 @@
-import json
 import random
-import test_tabs { BrowserTab, css, open_blank_tab, open_tab, role, wait }
+import test_tabs { BrowserTab, css, open_tab, role, wait }
 import ../helpers {
-  Hand, double_press, enter_rot, first_tree_times, message, open_touch_screen, open_with_the_three,
-  open_with_trees, press, rot, saved_texts, saved_trees, scroll_to, shown_entries, sight,
-  three_trees,
+  Hand, double_press, enter, first_tree_times, message, open_on, open_touch_screen,
+  open_with_the_three, open_with_trees, press, rot, saved_texts, saved_trees, scroll_to,
+  shown_entries, sight, tally_text, three_trees,
 }
 import ../rules/entries { Entry }
 import ../rules/examples
@@ -41,8 +40,7 @@ test "a used number, a bad one and angles that make no tree are each refused wit
   tab.type("Tree number", "7")
   tab.click("Add to tally")
   expect message(tab) == "Not added. Tree 7 is already in the tally."
-  tab.type("Tree number", "0")
-  tab.press("enter")
+  enter(tab, "Tree number", "0")
   expect message(tab) == "Not added. Enter a tree number from 1 to 9999."
   tab.press("escape")
   expect tab.value("Tree number") == "8"
@@ -70,7 +68,7 @@ test "trees that are added by turns in two tabs are all kept" {
 test "a tab that hasn't heard of another's trees doesn't save over them" {
   tab = open_tab("/")
   press(tab, "Add to tally")
-  tab.store(:local, "tally", json.fill(`{"trees":?}`, three_trees()), is_heard: false)
+  tab.store(:local, "tally", tally_text(three_trees()), is_heard: false)
   (button, count) = each(("Add to tally", 4), ("Undo", 3))
   tab.click(button)
   expect saved_numbers(tab) == [1, 2, 7, 8][..count]
@@ -212,7 +210,7 @@ fn saved_rots(tab: BrowserTab) -> List<Int> { saved_trees(tab).map(tree => Int(t
 
 test "a tree that's refused keeps its rot in the field" {
   tab = open_with_trees(three_trees())
-  enter_rot(tab, "2.5")
+  enter(tab, "Rot at the foot", "2.5")
   tab.type("Tree number", "7")
   tab.click("Add to tally")
   expect rot(tab) == "2.5" and saved_trees(tab) == three_trees()
@@ -220,10 +218,10 @@ test "a tree that's refused keeps its rot in the field" {
 
 test "her own rot is set aside during a correction, and comes back after it" {
   tab = open_with_trees(three_trees())
-  enter_rot(tab, "4")
+  enter(tab, "Rot at the foot", "4")
   tab.click("Open tree 2")
   expect rot(tab) == "0"
-  enter_rot(tab, "1.5")
+  enter(tab, "Rot at the foot", "1.5")
   tab.reload()
   (button, kept) = each(("Save tree", 150), ("Cancel", 0), ("Too close", 0))
   tab.click(button)
@@ -232,7 +230,7 @@ test "her own rot is set aside during a correction, and comes back after it" {
 
 test "rot that's tallied in one tab isn't left for the next tree in another" {
   (tab, other) = (open_tab("/"), open_tab("/"))
-  enter_rot(tab, "2.5")
+  enter(tab, "Rot at the foot", "2.5")
   other.click("Add to tally")
   tab.click("Add to tally")
   expect saved_rots(tab) == [250, 0]
@@ -244,10 +242,10 @@ test "a tally and a correction that were saved before there was rot open with no
   second = `"sighting":{"distance":2000,"tape":"slope","base":80,"top":500},`
     + `"trunk":{"girth":1200,"taper":110,"crown":35}`
   rest = `"mill":{"lengths":[410,470,530],"minimum":140,"trim":10,"stump":30},"error":10`
-  tab = open_blank_tab()
-  tab.store(:local, "tally", `{"trees":[{"number":1,` + first + `},{"number":2,` + second + "}]}")
-  tab.store(:local, "survey", "\{{second},{rest}," + `"correction":{"number":2,` + first + "}}")
-  tab.visit("/")
+  tab = open_on(
+    survey: "\{{second},{rest}," + `"correction":{"number":2,` + first + "}}",
+    tally: `{"trees":[{"number":1,` + first + `},{"number":2,` + second + "}]}",
+  )
   expect tab.count(role(:alert)) == 0 and is_correcting(tab, 2) and rot(tab) == "0"
   expect tab.texts(css("#total-logs, #total-volume")) == ["8", "3.843 m³"]
   tab.click("Cancel")
@@ -454,7 +452,7 @@ test "“Start over” forgets a refusal, even if there's nothing else to take b
 
 test "neither Undo nor another tab's edit mends a refused entry" {
   (tab, other) = (open_tab("/"), open_tab("/"))
-  enter_rot(tab, "1")
+  enter(tab, "Rot at the foot", "1")
   tab.type("Rot at the foot", "250")
   if each(false, true) { press(tab, "Undo") } else { press(other, "Stout") }
   press(tab, "Add to tally")
@@ -463,7 +461,7 @@ test "neither Undo nor another tab's edit mends a refused entry" {
 
 test "a refusal stops a press only in the tab where it was typed" {
   (tab, other) = (open_tab("/"), open_tab("/"))
-  enter_rot(tab, "250")
+  enter(tab, "Rot at the foot", "250")
   press(other, "Add to tally")
   expect message(other) == "Added tree 1 to the tally."
 

@@ -1,8 +1,8 @@
 import json
-import test_tabs { BrowserTab, css, open_blank_tab, open_tab, wait }
+import test_tabs { BrowserTab, css, open_tab, wait }
 import ../helpers {
-  add_tree, enter_rot, first_tree_times, open_with_the_three, open_with_trees, pile_rows, press,
-  rot, sight, steep_tree, three_trees, tree_rows,
+  add_tree, enter, first_tree_times, open_on, open_touch_screen, open_with_the_three,
+  open_with_trees, pile_rows, press, rot, sight, steep_tree, tally_text, three_trees, tree_rows,
 }
 import ../rules/examples
 
@@ -79,11 +79,7 @@ test "500 trees are cut in the background, and no old figure shows meanwhile" {
   tab.type("Distance", "20")
   expect not is_lagging(tab)
 
-  for length in ["2.5", "3", "3.7", "4", "6"] {
-    tab.type("Log lengths", length)
-    tab.press("enter")
-  }
-
+  for length in ["2.5", "3", "3.7", "4", "6"] { enter(tab, "Log lengths", length) }
   expect tab.is_disabled("Download CSV")
   expect is_lagging(tab) and helpers.totals(tab) == "500 | … | …"
   expect tab.texts(css("#running-total")) == ["Tally: 500 trees, being cut again…"]
@@ -161,9 +157,7 @@ test "a mill with no lengths gets no logs from the tally, and the download has n
 test "a length that a saved mill repeats is shown, totaled and downloaded once" {
   var survey = examples.first_survey
   survey.mill.lengths = [530, 410, 530]
-  tab = open_blank_tab()
-  tab.store(:local, "survey", json.encode(survey))
-  tab.visit("/")
+  tab = open_on(survey: json.encode(survey))
 
   // The field keeps the saved order, but the tally goes from the shortest.
   expect tab.texts(css(".chip")) == ["5.30 m ×", "4.10 m ×"]
@@ -216,7 +210,7 @@ test "rot is tallied with its tree, downloaded with it, and corrected by opening
   ]
 
   tab.click("Open tree 2")
-  enter_rot(tab, "1.5")
+  enter(tab, "Rot at the foot", "1.5")
   tab.click("Save tree")
   expect tab.texts(css("#trees td:is(:nth-child(4), :nth-child(5))"))
     == ["4", "2.260 m³", "3", "1.009 m³"]
@@ -229,11 +223,10 @@ test "rot is tallied with its tree, downloaded with it, and corrected by opening
 
 test "a full tally fits a touch screen of any usual width, with a tree open" {
   set_time_limit(240s)
-  tab = open_blank_tab()
-  tab.add_touch_screen()
-  tab.store(:local, "tally", json.fill(`{"trees":?}`, first_tree_times(500)))
+  tab = open_touch_screen()
+  tab.store(:local, "tally", tally_text(first_tree_times(500)))
   tab.store(:local, "tally.unread", "garbage")
-  tab.visit("/")
+  tab.reload()
   expect test_tabs.becomes_true(60s, () => not is_lagging(tab))
   tab.click("Open tree 2")
   for width in [320, 390, 650, 768] {

@@ -2,8 +2,8 @@ import random
 import test_tabs { BrowserTab, css, open_tab, wait }
 import ../drawing/shapes { Point }
 import ../helpers {
-  Hand, open_touch_screen, press, press_spot, saved_texts, saved_trees, scroll_to, shown_entries,
-  spot_of,
+  Hand, enter, open_touch_screen, press, press_spot, saved_texts, saved_trees, scroll_to,
+  shown_entries, spot_of,
 }
 import ../rules/tally { Tree }
 
@@ -85,11 +85,6 @@ fn press_run(tab: BrowserTab, button: Str, means: Means, count: Int, pace: Durat
 
     wait(pace)
   }
-}
-
-fn enter(tab: BrowserTab, field: Str, typed: Str) {
-  tab.type(field, typed)
-  tab.press("enter")
 }
 
 fn tallied(tab: BrowserTab) -> (List<Int>, List<Text>) {

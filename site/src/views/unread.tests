@@ -1,6 +1,6 @@
 import random
 import test_tabs { BrowserTab, css, open_blank_tab, open_tab, role }
-import ../helpers { open_with_trees, press, saved_trees, three_trees }
+import ../helpers { open_on, open_with_trees, press, saved_trees, three_trees }
 
 with test_tabs
 
@@ -18,9 +18,7 @@ const saved_before_tallies = `{"sighting":{"distance":2000,"tape":"level","base"
   + `"mill":{"lengths":[410,470,530],"minimum":140,"trim":10,"stump":30},"error":10}`
 
 test "an older survey opens with an empty tally, and a damaged tally gets a notice" {
-  tab = open_blank_tab()
-  tab.store(:local, "survey", saved_before_tallies)
-  tab.visit("/")
+  tab = open_on(survey: saved_before_tallies)
   expect tab.texts(css("#height, #volume")) == ["22.93 m", "2.434 m³"]
   expect tab.is_visible("The tally is empty.") and tab.count(role(:alert)) == 0
 
@@ -33,9 +31,7 @@ test "an older survey opens with an empty tally, and a damaged tally gets a noti
 
 test "a damaged tally's text is on offer until it's discarded, even once she begins another" {
   text = each("garbage", "")
-  tab = open_blank_tab()
-  tab.store(:local, "tally", text)
-  tab.visit("/")
+  tab = open_on(tally: text)
   added = each(0, 2)
   for _ in 0..added { press(tab, "Add to tally") }
   expect offered_text(tab, "tally") == text
