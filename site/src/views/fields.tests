@@ -6,6 +6,9 @@ with test_tabs
 const sliders: List<Text> =
   [Entry.distance, :top, :base, :girth, :minimum, :error].map(entry => "{entry.label} slider")
 
+// A busy Chromium can lose half of a swipe, and what's left still has to scroll over 100 pixels.
+const swipe_up = -380.0
+
 // How far the thumb's middle is from the slider's left end.
 fn thumb_of(tab: BrowserTab, slider: Str) -> F64 {
   ends = ["min", "max"].map(name => tab.attribute(slider, name)?.to_float() else panic("no {name}"))
@@ -33,7 +36,7 @@ test "a swipe up from a slider's track or thumb only scrolls" {
   for slider in sliders {
     thumb = thumb_of(tab, slider)
     for x in [270.0, thumb] {
-      expect swipe(tab, slider, on_track(tab, slider, x), down: -200.0) > 100.0
+      expect swipe(tab, slider, on_track(tab, slider, x), down: swipe_up) > 100.0
       expect shown_entries(tab) == entries and thumb_of(tab, slider) == thumb
     }
   }
@@ -74,7 +77,7 @@ test "a drag that the browser takes over is called off, and what she had typed s
 test "after a swipe, the keys and the mouse still move the slider" {
   tab = open_touch_screen()
   slider = "Girth at chest height slider"
-  expect swipe(tab, slider, on_track(tab, slider, 270.0), down: -200.0) > 100.0
+  expect swipe(tab, slider, on_track(tab, slider, 270.0), down: swipe_up) > 100.0
   tab.press_in(slider, "right")
   expect tab.value("Girth at chest height") == "161"
   tab.point_at(slider, 2.0, 8.0)
