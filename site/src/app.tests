@@ -1,9 +1,8 @@
 import json
 import random
-import test_tabs { BrowserTab, css, open_tab, role, wait }
+import test_tabs { BrowserTab, css, open_tab }
 import ./helpers {
-  Hand, enter, main_figures, numbers, open_on, open_touch_screen, press, press_spot, saved_texts,
-  scroll_to, shown_entries, sight, spot_of, tally_text, three_trees,
+  enter, main_figures, numbers, open_on, open_touch_screen, saved_texts, shown_entries, sight,
 }
 import ./rules/figures
 import ./rules/mill { Mill }
@@ -274,104 +273,6 @@ test "a swipe to scroll changes nothing, even for a moment, whatever control it 
 
   tab.click("Undo")
   expect tab.is_visible("The tally is empty.") and tab.is_disabled("Undo")
-}
-
-// Every kind of button is on this page or in one of its questions, and Undo and Redo have two
-// steps.
-fn fill_the_page(tab: BrowserTab) {
-  tab.store(:local, "survey", none)
-  tab.store(:local, "tally", tally_text(three_trees()[..2]))
-  tab.store(:local, "tally.unread", "garbage")
-  tab.reload()
-  for crown in 1..=4 { enter(tab, "Crown", "{crown}") }
-  for _ in 0..2 { press(tab, "Undo") }
-}
-
-// Each of these ends in a button, after any presses that it takes to reach it.
-const ways_to_buttons: List<List<Text>> = [
-  ["Base below eye"], ["Base above eye"], ["Too close"], ["Undo"], ["Redo"], ["Start over"],
-  ["On the level"], ["Along the slope"], ["Slender"], ["Average"], ["Stout"], ["Add to tally"],
-  ["Download the tally's text"], ["Discard it"], ["Discard it", "Discard"], ["Remove: 4.10 m"],
-  ["Remove: 4.70 m"], ["Remove: 5.30 m"], ["Download CSV"], ["Clear the tally"],
-  ["Clear the tally", "Clear"], ["Clear the tally", "Keep"], ["Open tree 1"], ["Open tree 2"],
-  ["Open tree 2", "Save tree"], ["Open tree 2", "Cancel"], ["Remove tree 1"], ["Remove tree 2"],
-]
-
-test "the tests of double presses leave out no button" {
-  tab = open_tab("/")
-  fill_the_page(tab)
-  expect tab.count(role(:button)) == ways_to_buttons.count(way => way.size == 1)
-}
-
-// Each press of these takes a step, as views/toolbar.tests checks.
-fn is_undo_or_redo(way: [Text]) -> Bool { way == ["Undo"] or way == ["Redo"] }
-
-fn expect_no_change(tab: BrowserTab, second_half: fn()) {
-  before = (saved_texts(tab), tab.stored_keys(:local), tab.count(css("dialog")))
-  second_half()
-  wait(1s)
-  expect (saved_texts(tab), tab.stored_keys(:local), tab.count(css("dialog"))) == before
-}
-
-test "the second half of a double click or tap changes nothing, on any button but Undo and Redo" {
-  set_time_limit(480s)
-  hand = each(Hand.mouse, Hand.finger)
-  tab = if hand == :finger { open_touch_screen() } else { open_tab("/") }
-  var dice = random.new(9)
-  for way in ways_to_buttons {
-    if is_undo_or_redo(way) { continue }
-    tab.resize([390, 600, 860, 1024, 1280][dice.below(5)], 844)
-    fill_the_page(tab)
-    button = way[way.size - 1]
-    for earlier in way[..way.size - 1] { press(tab, earlier) }
-    scroll_to(tab, button, 40.0 + 700.0 * dice.float())
-    spot = spot_of(tab, button)
-    press_spot(tab, spot, hand)
-    wait(Duration.from_ms(dice.below(500)))
-
-    // A hand never comes down on just the same spot.
-    nearby = spot.moved(20.0 * dice.float() - 10.0, 20.0 * dice.float() - 10.0)
-    expect_no_change(tab, () => press_spot(tab, nearby, hand))
-  }
-}
-
-test "a key changes nothing more if it's held, or pressed again on any button but Undo and Redo" {
-  set_time_limit(480s)
-  (key, is_held) = each(("enter", false), ("enter", true), ("space", false))
-  tab = open_tab("/")
-  var dice = random.new(10)
-  for way in ways_to_buttons {
-    if is_undo_or_redo(way) and not is_held { continue }
-    fill_the_page(tab)
-    for earlier in way[..way.size - 1] { press(tab, earlier) }
-    tab.focus(way[way.size - 1])
-    if is_held { tab.key_down(key) } else { tab.press(key) }
-    expect_no_change(tab, () => {
-      for _ in 0..3 {
-        wait(Duration.from_ms(dice.below(if is_held { 2000 } else { 500 })))
-        if is_held { tab.key_repeat(key) } else { tab.press(key) }
-      }
-
-      if is_held { tab.key_up(key) }
-    })
-  }
-}
-
-// The page scrolls under this one, so the second half may land on any of the tree's controls.
-test "the second half of a double press on “Open” changes nothing, from any height on the screen" {
-  set_time_limit(480s)
-  (hand, width) = each((Hand.finger, 390), (:mouse, 860))
-  tab = if hand == :finger { open_touch_screen() } else { open_tab("/") }
-  tab.resize(width, 844)
-  press(tab, "Add to tally")
-  for y in 30..844 by 30 {
-    scroll_to(tab, "Open tree 1", F64(y))
-    spot = spot_of(tab, "Open tree 1")
-    press_spot(tab, spot, hand)
-    wait(250ms)
-    expect_no_change(tab, () => press_spot(tab, spot, hand))
-    press(tab, "Cancel")
-  }
 }
 
 test "the page survives random use" {

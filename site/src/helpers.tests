@@ -110,37 +110,6 @@ pub fn swipe(tab: BrowserTab, target: Str, from: Point, right: F64 = 0.0, down: 
   before - tab.bounding_box(target).y
 }
 
-pub type Hand = mouse | finger
-
-// Where the target's middle is on the screen.
-pub fn spot_of(tab: BrowserTab, target: Str) -> Point {
-  tab.hover(target)
-  box = tab.bounding_box(target)
-  Point { x: box.x + box.width / 2.0, y: box.y + box.height / 2.0 }
-}
-
-// Presses whatever is at that spot of the screen.
-pub fn press_spot(tab: BrowserTab, spot: Point, hand: Hand) {
-  cover = css(if tab.count(css("dialog")) == 0 { "html" } else { "dialog" })
-  box = tab.bounding_box(cover)
-  if hand == :finger {
-    tab.finger_down(cover, spot.x - box.x, spot.y - box.y)
-    tab.finger_up()
-  } else {
-    tab.point_at(cover, spot.x - box.x, spot.y - box.y)
-    tab.pointer_down()
-    tab.pointer_up()
-  }
-}
-
-pub fn double_press(tab: BrowserTab, target: Str, hand: Hand) {
-  spot = spot_of(tab, target)
-  for pause in [100ms, 1s] {
-    press_spot(tab, spot, hand)
-    wait(pause)
-  }
-}
-
 // ## Reading it back
 
 // Reads back a figure such as "1,347.500 m³" as a count of its last decimal place.
@@ -192,4 +161,16 @@ pub fn saved_texts(tab: BrowserTab) -> List<Text?> {
 pub fn saved_trees(tab: BrowserTab) -> List<Tree> {
   text = tab.stored(:local, "tally") else return []
   json.try_decode<Tally>(text)?.trees else panic("the tally can't be read")
+}
+
+pub fn running_total(tab: BrowserTab) -> Text { tab.texts(css("#running-total")).join("") }
+
+pub fn saved_numbers(tab: BrowserTab) -> List<Int> {
+  saved_trees(tab).map(tree => Int(tree.number))
+}
+
+pub fn is_correcting(tab: BrowserTab, number: Int) -> Bool {
+  tab.has_text(css("main"), "You're correcting tree {number}.")
+    and tab.is_visible("Save tree")
+    and not tab.is_visible("Add to tally")
 }

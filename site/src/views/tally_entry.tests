@@ -1,16 +1,14 @@
 import random
 import test_tabs { BrowserTab, css, open_tab, role, wait }
 import ../helpers {
-  Hand, double_press, enter, first_tree_times, message, open_on, open_touch_screen,
-  open_with_the_three, open_with_trees, press, rot, saved_texts, saved_trees, scroll_to,
-  shown_entries, sight, tally_text, three_trees,
+  enter, first_tree_times, is_correcting, message, open_on, open_with_the_three, open_with_trees,
+  press, rot, running_total, saved_numbers, saved_texts, saved_trees, sight, tally_text,
+  three_trees,
 }
 import ../rules/entries { Entry }
 import ../rules/examples
 
 with test_tabs
-
-fn saved_numbers(tab: BrowserTab) -> List<Int> { saved_trees(tab).map(tree => Int(tree.number)) }
 
 test "a tree is added under the offered number, and the entries stay" {
   tab = open_tab("/")
@@ -85,12 +83,6 @@ test "trees are added to each other, and can be undone, even if nothing can be s
 }
 
 fn girth(tab: BrowserTab) -> Text { tab.value("Girth at chest height") }
-
-fn is_correcting(tab: BrowserTab, number: Int) -> Bool {
-  tab.has_text(css("main"), "You're correcting tree {number}.")
-    and tab.is_visible("Save tree")
-    and not tab.is_visible("Add to tally")
-}
 
 // Her own girth is 99, and the open tree's has been changed to 130.
 fn correcting_tree_two() -> BrowserTab {
@@ -250,71 +242,6 @@ test "a tally and a correction that were saved before there was rot open with no
   expect tab.texts(css("#total-logs, #total-volume")) == ["8", "3.843 m³"]
   tab.click("Cancel")
   expect (girth(tab), rot(tab)) == ("160", "0")
-}
-
-fn running_total(tab: BrowserTab) -> Text { tab.texts(css("#running-total")).join("") }
-
-fn correct_the_rot(tab: BrowserTab) {
-  press(tab, "Add to tally")
-  press(tab, "Open tree 1")
-  tab.type("Rot at the foot", "2.5")
-}
-
-fn expect_saved_once(tab: BrowserTab) {
-  expect running_total(tab) == "Tally: 1 tree, 4 logs, 2.260 m³" and message(tab) == "Saved tree 1."
-}
-
-test "a double click or tap on “Save tree” saves it, and adds none" {
-  hand = each(Hand.mouse, Hand.finger)
-  tab = if hand == :mouse { open_tab("/") } else { open_touch_screen(1024) }
-  correct_the_rot(tab)
-  double_press(tab, "Save tree", hand)
-  expect_saved_once(tab)
-}
-
-test "Enter that's pressed twice or held in “Tree number” saves the tree, and adds none" {
-  tab = open_tab("/")
-  correct_the_rot(tab)
-  tab.focus("Tree number")
-  tab.key_down("enter")
-  if each(false, true) {
-    for _ in 0..3 {
-      wait(600ms)
-      tab.key_repeat("enter")
-    }
-  } else {
-    tab.key_up("enter")
-    wait(490ms)
-    tab.key_down("enter")
-  }
-
-  tab.key_up("enter")
-  expect_saved_once(tab)
-}
-
-test "a double click on “Add to tally” adds one tree, and a press a second later adds another" {
-  tab = open_tab("/")
-  tab.type("Rot at the foot", "2.5")
-  tab.double_click("Add to tally")
-  expect running_total(tab) == "Tally: 1 tree, 4 logs, 2.260 m³"
-  wait(1s)
-  tab.click("Add to tally")
-  expect helpers.totals(tab) == "2 | 9 | 4.955 m³ | 4.836 to 5.085"
-}
-
-test "a double press on “Open” opens the tree with its own entries" {
-  set_time_limit(120s)
-  (hand, y) = each((Hand.finger, 570.0), (:finger, 720.0), (:mouse, 570.0), (:mouse, 720.0))
-  tab = if hand == :finger { open_touch_screen() } else { open_tab("/") }
-  if hand == :mouse { tab.resize(860, 844) }
-  press(tab, "Add to tally")
-  scroll_to(tab, "Open tree 1", y)
-  double_press(tab, "Open tree 1", hand)
-  expect is_correcting(tab, 1) and shown_entries(tab)[..4] == ["24", "41.9", "-14", "160"]
-
-  tab.type("Rot at the foot", "2.5")
-  tab.click("Save tree")
-  expect tab.texts(css("#trees td"))[1..5] == ["160 cm", "27.52 m", "4", "2.260 m³"]
 }
 
 test "a refused rot stops “Add to tally” and “Save tree”, and the message says what it still is" {

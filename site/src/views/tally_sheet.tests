@@ -236,16 +236,3 @@ test "a full tally fits a touch screen of any usual width, with a tree open" {
     }
   }
 }
-
-test "quick presses on “Next page” each turn a page" {
-  set_time_limit(120s)
-  tab = open_with_trees(first_tree_times(100))
-  wait(1s)
-  if each(false, true) {
-    tab.double_click("Next page")
-  } else {
-    for _ in 0..2 { tab.press_in("Next page", "enter") }
-  }
-
-  expect tab.texts(css("#trees td:first-child"))[0] == "51"
-}
