@@ -16,7 +16,7 @@ import ./views/toolbar { Toolbar }
 import ./views/unread { UnreadNotices }
 
 view Page() {
-  <main on.mount={presses.drop_second_halves()} on.keydown.escape={handles.abandon()}>
+  <main on.mount={presses.drop_extra_presses()} on.keydown.escape={handles.abandon()}>
     <header>
       <hgroup>
         <h1>"Timber in a Standing Tree"</h1>

@@ -1,11 +1,14 @@
+import json
 import random
 import test_tabs { BrowserTab, css, open_tab, role, wait }
 import ./drawing/shapes { Point }
 import ./helpers {
-  enter, first_tree_times, is_correcting, message, open_touch_screen, open_with_trees, press,
-  running_total, saved_numbers, saved_texts, saved_trees, scroll_to, shown_entries, tally_text,
-  three_trees,
+  enter, first_tree_times, is_correcting, message, open_on, open_touch_screen, open_with_trees,
+  press, running_total, saved_numbers, saved_texts, saved_trees, scroll_to, shown_entries,
+  tally_text, three_trees,
 }
+import ./rules/examples
+import ./rules/sighting { Sighting }
 import ./rules/tally { Tree }
 
 with test_tabs
@@ -430,4 +433,15 @@ test "quick presses on “Next page” each turn a page" {
   }
 
   expect tab.texts(css("#trees td:first-child"))[0] == "51"
+}
+
+test "the list of logs turns a page at each quick press too" {
+  set_time_limit(120s)
+  var survey = examples.first_survey
+  survey.sighting = Sighting { distance: 8000, tape: :level, base: 0, top: 450 }
+  survey.trunk.taper = 0
+  survey.mill.lengths = [100]
+  tab = open_on(survey: json.encode(survey))
+  tab.double_click("Next page")
+  expect tab.texts(css(".logs td:first-child"))[0] == "51"
 }

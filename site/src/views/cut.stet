@@ -2,6 +2,7 @@
 import fields
 import extra/data_table
 import ../field_book
+import ../presses
 import ../rules/bucking { Log, Plan }
 import ../rules/figures { across, cubic_meters, meters }
 import ../rules/mill { Mill }
@@ -83,5 +84,7 @@ view LogTable(logs: [Log]) {
   live table = data_table.table(@rows, row => row.number, columns)
 
   <data_table.Table table={@table} label="Logs" cards={false} class="logs"/>
-  if @table.page_count > 1 { <data_table.Footer table={@table} class="pager"/> }
+  if @table.page_count > 1 {
+    <data_table.Footer table={@table} data-presses={presses.Kind.paging.name}/>
+  }
 }

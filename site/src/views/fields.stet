@@ -52,7 +52,7 @@ view EntrySlider(entry: Entry, range: Slider) {
 
   fn slide_to(value: Int) {
     // A finger moves the thumb even if its press was dropped.
-    if presses.is_second_half { return }
+    if presses.is_dropping { return }
     match @finger {
       :away | :sliding => field_book.adjust(entry.set(field_book.survey, value))
       :undecided(from, _) => @finger = :undecided(from, value)

@@ -5,6 +5,7 @@ import extra/data_table
 import widgets/dialog
 import widgets/toasts
 import ../field_book
+import ../presses
 import ../rules/entries { Quantity }
 import ../rules/figures { cubic_meters, decimal, grouped, meters }
 import ../rules/stand { CutTree }
@@ -192,7 +193,11 @@ view TreeTable() {
     }
   </data_table.Table>
   if @table.page_count > 1 {
-    <data_table.Footer table={@table} label="Pages of trees" class="pager"/>
+    <data_table.Footer
+      table={@table}
+      label="Pages of trees"
+      data-presses={presses.Kind.paging.name}
+    />
   }
 }
 

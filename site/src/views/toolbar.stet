@@ -1,6 +1,7 @@
 // The examples, and the buttons that take an edit back.
 import icons { Icon }
 import ../field_book
+import ../presses
 import ../rules/examples { Example }
 
 pub view Toolbar() {
@@ -18,16 +19,16 @@ pub view Toolbar() {
     </div>
     <div class="history">
       <button
-        id="undo"
         class="ghost"
+        data-presses={presses.Kind.undo_or_redo.name}
         disabled={not field_book.can_undo}
         on.click={field_book.step_back()}
       >
         <Icon name={icons.undo_2}/>"Undo"
       </button>
       <button
-        id="redo"
         class="ghost"
+        data-presses={presses.Kind.undo_or_redo.name}
         disabled={not field_book.can_redo}
         on.click={field_book.step_forward()}
       >
