@@ -1,13 +1,14 @@
 // The main figures, or the reason that there are none.
-import ../field_book
 import ../rules/figures { cubic_meters, decimal, degrees, meters }
 import ../rules/sighting { Problem, Sighting }
 import ../rules/spread { Range }
 import ../rules/survey { Appraisal }
+import ../state/field_book
+import ../state/tree_figures
 
 pub view Answer() {
   <div class="answer">
-    match field_book.outcome {
+    match tree_figures.outcome {
       :measured(appraisal) => <Figures appraisal={appraisal}/>
       :refused(problem) => <NoTree problem={problem}/>
     }
@@ -16,18 +17,18 @@ pub view Answer() {
 
 view Figures(appraisal: Appraisal) {
   live plan = appraisal.plan
-  live logs = field_book.spread?.logs
+  live logs = tree_figures.spread?.logs
 
   <dl>
     <div>
       <dt>"Height"</dt>
       <dd id="height">{meters(@plan.height)}</dd>
-      <Doubt range={field_book.spread?.height} places={2}/>
+      <Doubt range={tree_figures.spread?.height} places={2}/>
     </div>
     <div>
       <dt>"Usable volume"</dt>
       <dd id="volume">{cubic_meters(@plan.volume())}</dd>
-      <Doubt range={field_book.spread?.volume} places={3}/>
+      <Doubt range={tree_figures.spread?.volume} places={3}/>
     </div>
     <div>
       <dt>"Whole logs"</dt>

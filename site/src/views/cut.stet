@@ -1,17 +1,18 @@
 // How the stem is cut: its picture, the account of its height, and the list of logs.
 import fields
 import extra/data_table
-import ../field_book
 import ../presses
 import ../rules/bucking { Log, Plan }
 import ../rules/figures { across, cubic_meters, meters }
 import ../rules/mill { Mill }
 import ../rules/stem { Stem }
 import ../rules/survey { Appraisal }
+import ../state/field_book
+import ../state/tree_figures
 import ./felled_stem { FelledStem }
 
 pub view Cut() {
-  if field_book.appraisal is some(found) {
+  if tree_figures.appraisal is some(found) {
     <CutStem found={found} order={field_book.survey.mill}/>
   } else {
     <p class="empty">"There's nothing to cut until the sighting makes a tree."</p>

@@ -1,13 +1,14 @@
 // What a small error in either angle does to the answer.
 import ../drawing/pieces
 import ../drawing/shapes { Point }
-import ../field_book
 import ../rules/bucking { Plan }
 import ../rules/figures { cubic_meters, degrees, meters, signed }
 import ../rules/misreading { Case, Slip, as_read }
 import ../rules/spread { Spread }
 import ../rules/standing
 import ../rules/survey { Appraisal }
+import ../state/field_book
+import ../state/tree_figures
 import ./fields { NumberField, Slider }
 import ./standing_chart { StandingChart }
 
@@ -20,8 +21,8 @@ pub view ErrorForm() {
       hint="How far off a reading may be"
       slider={Slider { low: 1, high: 50 }}
     />
-    if field_book.appraisal is some(found) {
-      if field_book.spread is some(spread) {
+    if tree_figures.appraisal is some(found) {
+      if tree_figures.spread is some(spread) {
         <Verdict plan={found.plan} spread={spread}/>
       } else {
         <p class="alert warning" id="verdict">
@@ -49,14 +50,14 @@ view Verdict(plan: Plan, spread: Spread) {
 
 pub view Cases() {
   // All the stems share one scale, so that their lengths can be compared.
-  live tallest = field_book.cases.map(case => case.appraisal?.tree.height else 0).max() else 0
+  live tallest = tree_figures.cases.map(case => case.appraisal?.tree.height else 0).max() else 0
 
-  if field_book.appraisal is some(found) {
+  if tree_figures.appraisal is some(found) {
     <p class="muted">
       "What the tree would yield if the true angles were higher or lower than you read them. The ranges also allow for the errors between these."
     </p>
     <ul id="cases" aria-label="The answer if the true angles differ">
-      for case in field_book.cases {
+      for case in tree_figures.cases {
         <li class.as-read={case.misreading == as_read}>
           <h3>
             <span class="top">"Top {shift(case.misreading.top, field_book.survey.error)}"</span>

@@ -1,8 +1,8 @@
 // A field for one of the survey's numbers.
 import ../drawing/shapes { Point }
-import ../field_book
 import ../presses
 import ../rules/entries { Entry }
+import ../state/field_book
 
 // A slider covers the usual values. Its field takes the unusual ones too.
 pub data Slider { low: Int, high: Int, step: Int = 1 }

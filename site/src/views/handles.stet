@@ -3,7 +3,7 @@ import ../drawing/camera { Camera, Corners, scene_width }
 import ../drawing/dragging { Drag, Grip, ring_radius }
 import ../drawing/shapes { Point }
 import ../drawing/surveyor { Stance }
-import ../field_book
+import ../state/field_book
 
 const settling_ms = 260.0
 

@@ -2,11 +2,11 @@
 import browser
 import widgets/combobox { MultiSelect, Option }
 import widgets/toasts
-import ../field_book
 import ../rules/entries { Quantity }
 import ../rules/examples { usual_lengths }
 import ../rules/figures { meters }
 import ../rules/mill { Length, Lengths, max_lengths }
+import ../state/field_book
 import ./fields { NumberField, Slider }
 
 pub view MillOrder() {

@@ -1,8 +1,9 @@
 // The form for what the surveyor measures at the tree.
-import ../field_book
 import ../rules/examples { TaperPreset }
 import ../rules/figures
 import ../rules/sighting { Sighting, Tape }
+import ../state/field_book
+import ../state/tree_figures
 import ./fields { NumberField, Slider }
 import ./tally_entry { TallyEntry }
 
@@ -75,7 +76,7 @@ pub view Readings() {
     <NumberField entry={:crown} hint="Top part that narrows to a point"/>
     <NumberField entry={:rot} hint="How far up the wood is bad"/>
     // This comes after the sliders, so that none moves under the pointer when it appears.
-    if field_book.appraisal?.tree.runs_out_at() is some(at) {
+    if tree_figures.appraisal?.tree.runs_out_at() is some(at) {
       <p class="alert warning" role="alert">
         "At this taper the trunk narrows to nothing {figures.meters(at)} up, short of the top. Check the taper and the girth."
       </p>

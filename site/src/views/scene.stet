@@ -3,9 +3,10 @@ import ../drawing/camera { Corners, scene_height, scene_width }
 import ../drawing/labels { lay_out, ruler_offset }
 import ../drawing/shapes { Point, arc, outline }
 import ../drawing/surveyor { Stance }
-import ../field_book
 import ../rules/figures { meters }
 import ../rules/sighting { Sighting }
+import ../state/field_book
+import ../state/tree_figures
 import ./handles { Handles }
 import ./landscape { Backdrop, Ground, StandingTree, Surveyor }
 
@@ -37,7 +38,7 @@ pub view Scene() {
         angle={@read.base}
         radius={48.0}
       />
-      if field_book.appraisal is some(appraisal) {
+      if tree_figures.appraisal is some(appraisal) {
         <StandingTree appraisal={appraisal} base={@corners.base} scale={handles.lens.scale}/>
         <Ruler corners={@corners}/>
       }
@@ -49,7 +50,7 @@ pub view Scene() {
     </svg>
     <p class="tip">"Drag the surveyor, or either ring"</p>
     <figcaption>
-      if field_book.appraisal is not none { <Working read={@read}/> }
+      if tree_figures.appraisal is not none { <Working read={@read}/> }
     </figcaption>
   </figure>
 }
@@ -83,7 +84,7 @@ view Ruler(corners: Corners) {
 
 // The figures are laid out for both kinds of screen, and the style sheet picks one.
 view Labels(read: Sighting) {
-  live has_tree = field_book.appraisal is not none
+  live has_tree = tree_figures.appraisal is not none
   live wide = lay_out(read, handles.lens, @has_tree, :wide)
   live narrow = lay_out(read, handles.lens, @has_tree, :narrow)
 

@@ -1,8 +1,8 @@
 // The tree's number, and the buttons that record it in the tally.
-import ../field_book { Unmended }
 import ../rules/book { Book }
 import ../rules/entries { Entry }
 import ../rules/tally { Refusal, max_number, max_trees }
+import ../state/field_book { Unmended }
 import ./answer
 import ./tally_sheet { RunningTotal }
 

@@ -4,7 +4,6 @@ import fields
 import extra/data_table
 import widgets/dialog
 import widgets/toasts
-import ../field_book
 import ../presses
 import ../rules/entries { Quantity }
 import ../rules/figures { cubic_meters, decimal, grouped, meters }
@@ -12,7 +11,8 @@ import ../rules/stand { CutTree }
 import ../rules/tally { Number, Tree }
 import ../rules/tally_csv
 import ../rules/totals { Totals }
-import ../tally_figures
+import ../state/field_book
+import ../state/tally_figures
 import ./answer { write_range }
 
 // This holds a figure's place while the tally lags.

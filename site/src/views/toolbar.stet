@@ -1,8 +1,8 @@
 // The examples, and the buttons that take an edit back.
 import icons { Icon }
-import ../field_book
 import ../presses
 import ../rules/examples { Example }
+import ../state/field_book
 
 pub view Toolbar() {
   <div class="toolbar">

@@ -1,7 +1,7 @@
 // The notices about saved text that can't be read, each of which offers that text.
 import browser
 import widgets/dialog
-import ../field_book
+import ../state/field_book
 import ./handles
 
 fn download(text: Text?, name: Str) {

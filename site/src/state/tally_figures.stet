@@ -1,8 +1,8 @@
 // The tally's figures, which are worked out in the background if that would hold up the page.
 import worker
+import ../rules/stand { CutStand, Stand }
+import ../rules/totals { totals_of }
 import ./field_book
-import ./rules/stand { CutStand, Stand }
-import ./rules/totals { totals_of }
 
 // This many take about as long as the nine cases do.
 const most_cut_at_once = 3

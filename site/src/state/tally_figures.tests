@@ -1,11 +1,11 @@
 import csv
 import random
 import test_tabs { BrowserTab, css, wait }
-import ./helpers {
+import ../helpers {
   enter, numbers, open_with_trees, press, read_figure, saved_trees, steep_tree, three_trees,
   tree_rows,
 }
-import ./rules/figures
+import ../rules/figures
 
 with test_tabs
 

@@ -5,17 +5,14 @@
 import format { Flat }
 import json { Json }
 import storage
-import worker
 import extra/undo
 import widgets/toasts
+import ../rules/book { Book, Correction }
+import ../rules/entries { Entry }
+import ../rules/examples { Example, TaperPreset }
+import ../rules/survey { Survey }
+import ../rules/tally { Number, Tally, tree_of }
 import ./kept_texts
-import ./rules/book { Book, Correction }
-import ./rules/entries { Entry }
-import ./rules/examples { Example, TaperPreset }
-import ./rules/misreading
-import ./rules/spread { Spread, spread_of }
-import ./rules/survey { Survey }
-import ./rules/tally { Number, Tally, tree_of }
 
 const saved_as = "survey"
 const tally_saved_as = "tally"
@@ -80,32 +77,6 @@ pub live correction = @entered.correction
 pub live tally = Frozen.of(copy @saved_tally.value)
 pub live book = Book { survey: @survey, correction: @correction, tally: @tally }
 pub live offered_number = @correction?.number else @tally.next_number()
-
-pub live outcome = @survey.appraise()
-pub live appraisal = @outcome.appraisal()
-pub live cases = misreading.cases(@survey)
-
-live quick_spread = spread_of(@survey, search: :quick)
-
-// What the latest patient search found, and the survey that it's true of.
-var searched: (Survey, Spread?)? = none
-
-pub live spread = if @searched is some((of, found)) and of == @survey {
-  found
-} else {
-  @quick_spread
-}
-
-// A range of logs that's too slow to work out at each move of a slider is found once she pauses.
-task search_patiently {
-  run while @quick_spread?.logs.is_exact == false
-  restart on @survey
-
-  await sleep(300ms)
-  asked = copy @survey
-  found = await worker.run(() => (asked, spread_of(asked, search: :patient))) else return
-  @searched = found
-}
 
 live is_mid_change = @before_edit is some(before) and before != @survey
 pub live can_undo = @is_mid_change or @history.can_undo()

@@ -1,7 +1,7 @@
 import json
 import random
 import test_tabs { BrowserTab, css, open_tab, role, wait }
-import ./helpers { corners_of, main_figures, open_on, press, sight }
+import ../helpers { corners_of, main_figures, open_on, press, sight }
 
 with test_tabs
 
