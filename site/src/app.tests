@@ -2,7 +2,7 @@ import json
 import random
 import test_tabs { BrowserTab, css, open_tab }
 import ./helpers {
-  enter, main_figures, numbers, open_on, open_touch_screen, saved_texts, shown_entries, sight,
+  main_figures, numbers, open_on, open_touch_screen, saved_texts, shown_entries, sight,
 }
 import ./rules/figures
 import ./rules/mill { Mill }
@@ -112,31 +112,6 @@ test "a height that can't be a tree's is refused" {
   expect tab.has_text(css(".answer"), "1.15 m tall, which doesn't pass chest height")
   tab.type("Distance", "200")
   expect tab.has_text(css(".answer"), "over 150 m tall")
-}
-
-test "the survey outlasts a reload, and reaches another tab" {
-  (tab, other) = (open_tab("/"), open_tab("/"))
-  other.type("Girth at chest height", "9")
-  enter(tab, "Distance", "12")
-  tab.reload()
-  expect tab.texts(css("#height")) == ["13.76 m"]
-  expect other.texts(css("#height")) == ["13.76 m"]
-}
-
-test "the calculator still works if nothing can be saved" {
-  tab = open_tab("/")
-  tab.set_storage_full(true)
-  enter(tab, "Distance", "12")
-  expect tab.texts(css("#height")) == ["13.76 m"]
-}
-
-test "saved text that breaks a limit is never used" {
-  tab = open_tab("/")
-  enter(tab, "Distance", "12")
-  tab.store(:local, "survey", (tab.stored(:local, "survey") else "").replace("1200", "0"))
-  expect tab.texts(css("#height")) == ["13.76 m"]
-  tab.reload()
-  expect tab.texts(css("#height")) == ["27.52 m"]
 }
 
 test "the page fits a phone" {

@@ -1,8 +1,10 @@
 // What the tests of several files share.
 import json
+import random
 import test_tabs { BrowserTab, css, open_blank_tab, open_tab, wait }
 import ./drawing/shapes { Point }
 import ./rules/entries { Entry, Quantity }
+import ./rules/examples
 import ./rules/figures
 import ./rules/sighting { Sighting }
 import ./rules/stem { Trunk }
@@ -78,6 +80,12 @@ pub fn sight(tab: BrowserTab, distance: Str, base: Str, top: Str) {
 pub fn press(tab: BrowserTab, button: Str) {
   tab.click(button)
   wait(1s)
+}
+
+// Types a good number or a bad one, and doesn't leave the field.
+pub fn type_somewhere(tab: BrowserTab, entry: Entry, edit dice: random.Rng) {
+  number = entry.get(examples.first_survey) + 1 + dice.below(9)
+  tab.type(entry.label, if dice.below(3) == 0 { "1x" } else { entry.quantity.write(number) })
 }
 
 pub fn add_tree(tab: BrowserTab, added: Tree) {

@@ -2,38 +2,15 @@
 //
 // The page shows only what's saved, so each key and each move of a slider is saved as it's made. A
 // whole edit, such as typing a number, is still one step to undo or to call off.
-import format { Flat }
-import json { Json }
-import storage
 import extra/undo
 import widgets/toasts
-import ../rules/book { Book, Correction }
+import ../rules/book { Book }
 import ../rules/entries { Entry }
 import ../rules/examples { Example, TaperPreset }
 import ../rules/survey { Survey }
 import ../rules/tally { Number, Tally, tree_of }
-import ./kept_texts
-
-const saved_as = "survey"
-const tally_saved_as = "tally"
-
-// With no tree open, this is written just as a Survey is.
-data SavedSurvey { survey: Flat<Survey>, correction: Correction? }
-SavedSurvey is Json
-
-const first_visit = SavedSurvey { survey: Flat(examples.first_survey), correction: none }
-
-live saved = storage.slot(saved_as, first_visit, on.outside_change: forget_edits())
-
-// The tally is saved apart, so that a key or a move of a slider doesn't write it all out again.
-live saved_tally = storage.slot(tally_saved_as, Tally(), on.outside_change: forget_edits())
-
-// The texts of tallies that couldn't be read and that she hasn't discarded, newest first.
-pub var unread_tallies = List<Text>()
-
-live other_tabs = storage.watch(tally_saved_as, on.outside_change: read_tally_again())
-
-task find_unread_tallies { read_tally_again() }
+import ./saved_survey
+import ./saved_tally
 
 var history = undo.History<Book>.new()
 
@@ -58,23 +35,11 @@ var unmended = Set<Entry>()
 
 pub live has_refusal = not @unmended.is_empty() or @mistyped?.is_of_tree() == true
 
-var opened_on_unread = @saved.is_unreadable
-
-// Whether the first example stands in for a saved survey that can't be read. The slot keeps its
-// last good value, which is right for a tab that was showing her tree when the text was damaged. In
-// a tab that opened on that text, it may be left from an edit that another tab called off.
-pub live is_stand_in = @saved.is_unreadable
-  and (@saved.value == first_visit or (@opened_on_unread and not @saved.has_failed))
-
 pub live is_replacing_stand_in = @unread_before_edit is not none
 
-pub live has_unread_survey = @saved.is_unreadable
-
-live entered = if @is_stand_in { first_visit } else { @saved.value }
-
-pub live survey = @entered.survey.value
-pub live correction = @entered.correction
-pub live tally = Frozen.of(copy @saved_tally.value)
+pub live survey = saved_survey.survey
+pub live correction = saved_survey.correction
+pub live tally = saved_tally.tally
 pub live book = Book { survey: @survey, correction: @correction, tally: @tally }
 pub live offered_number = @correction?.number else @tally.next_number()
 
@@ -105,17 +70,14 @@ pub fn adjust(take next: Survey) {
 fn save(take next: Survey) {
   if @before_edit is none {
     @before_edit = @survey
-    @unread_before_edit = if @is_stand_in { Storage.get(:local, saved_as) } else { none }
+    @unread_before_edit = if saved_survey.is_stand_in { saved_survey.text() } else { none }
   }
 
   if next == @survey { return }
-  @saved.set(SavedSurvey { survey: Flat(next), correction: @correction })
+  saved_survey.save(next, @correction)
 
   // An edit that comes to nothing mustn't leave the example saved as if it were hers.
-  if next == @before_edit and @unread_before_edit is some(text) {
-    _ = Storage.set(:local, saved_as, text)
-    @saved.read_again()
-  }
+  if next == @before_edit and @unread_before_edit is some(text) { saved_survey.put_back(text) }
 }
 
 pub fn cancel_edit() {
@@ -203,9 +165,9 @@ pub fn start_over() {
 }
 
 // A tab that was asleep may not have heard of another's trees yet, and would save over them.
-fn begin_step() {
+pub fn begin_step() {
   finish_edit()
-  read_tally_again()
+  saved_tally.read_again()
 }
 
 fn take_step(take next: Book) {
@@ -217,11 +179,9 @@ fn take_step(take next: Book) {
   store(next)
 }
 
-// A part that hasn't changed isn't written, so its text stays even if it can't be read.
 fn store(next: Book) {
-  if next.tally != @tally { @saved_tally.set(next.tally.value) }
-  rest = SavedSurvey { survey: Flat(next.survey), correction: next.correction }
-  if rest != @entered { @saved.set(rest) }
+  saved_tally.save(next.tally)
+  saved_survey.save(next.survey, next.correction)
 }
 
 pub fn step_back() {
@@ -236,37 +196,8 @@ pub fn step_forward() {
   if @history.redo(edit shown) { store(shown) }
 }
 
-pub fn unread_survey() -> Text? { Storage.get(:local, saved_as) }
-
-fn damaged_tally() -> Text? {
-  if @saved_tally.is_unreadable { Storage.get(:local, tally_saved_as) } else { none }
-}
-
-// A damaged text is kept as soon as it's seen, since more damage could replace it before any save.
-fn read_tally_again() {
-  @saved_tally.read_again()
-  damaged = damaged_tally()
-  if damaged is some(text) { kept_texts.keep(text) }
-  @unread_tallies = kept_texts.all()
-
-  // There may have been no room to keep it.
-  if damaged is some(text) and not @unread_tallies.has(text) { @unread_tallies.insert(0, text) }
-}
-
-pub fn discard_unread_tally(text: Str) {
-  begin_step()
-
-  // The slot wouldn't write a value that it has already.
-  if damaged_tally() == text {
-    _ = Storage.set(:local, tally_saved_as, json.encode(@tally.value))
-  }
-
-  kept_texts.discard(text)
-  read_tally_again()
-}
-
 // Another tab has made a change, and going back to before that would erase its work.
-fn forget_edits() {
+pub fn yield_to_other_tab() {
   if @mistyped is some(entry) { refuse(entry) }
   end_edit()
   @history.clear()

@@ -2,8 +2,7 @@ import random
 import test_tabs { BrowserTab, css, open_tab, role, wait }
 import ../helpers {
   enter, first_tree_times, is_correcting, message, open_on, open_with_the_three, open_with_trees,
-  press, rot, running_total, saved_numbers, saved_texts, saved_trees, sight, tally_text,
-  three_trees,
+  press, rot, running_total, saved_numbers, saved_texts, saved_trees, sight, three_trees,
 }
 import ../rules/entries { Entry }
 import ../rules/examples
@@ -24,13 +23,6 @@ test "a tree is added under the offered number, and the entries stay" {
   expect (tab.value("Tree number"), tab.value("Girth at chest height")) == ("1", "200")
   tab.click("Redo")
   expect saved_numbers(tab) == [1]
-}
-
-test "trees that are added out of order outlast a reload, and 8 is offered next" {
-  tab = open_with_the_three()
-  expect tab.value("Tree number") == "8"
-  tab.reload()
-  expect saved_trees(tab) == three_trees() and tab.value("Tree number") == "8"
 }
 
 test "a used number, a bad one and angles that make no tree are each refused with the reason" {
@@ -55,31 +47,6 @@ test "the 500th tree is added, and the 501st is refused" {
   tab.click("Add to tally")
   expect message(tab) == "Not added. The tally is full, with 500 trees."
   expect saved_trees(tab) == first_tree_times(500)
-}
-
-test "trees that are added by turns in two tabs are all kept" {
-  (tab, other) = (open_tab("/"), open_tab("/"))
-  for either in [tab, other, tab, other] { press(either, "Add to tally") }
-  expect saved_numbers(tab) == [1, 2, 3, 4] and tab.is_disabled("Undo")
-}
-
-test "a tab that hasn't heard of another's trees doesn't save over them" {
-  tab = open_tab("/")
-  press(tab, "Add to tally")
-  tab.store(:local, "tally", tally_text(three_trees()), is_heard: false)
-  (button, count) = each(("Add to tally", 4), ("Undo", 3))
-  tab.click(button)
-  expect saved_numbers(tab) == [1, 2, 7, 8][..count]
-}
-
-test "trees are added to each other, and can be undone, even if nothing can be saved" {
-  tab = open_tab("/")
-  press(tab, "Add to tally")
-  tab.set_storage_full(true)
-  for _ in 0..3 { press(tab, "Add to tally") }
-  expect tab.value("Tree number") == "5"
-  tab.click("Undo")
-  expect tab.value("Tree number") == "4"
 }
 
 fn girth(tab: BrowserTab) -> Text { tab.value("Girth at chest height") }

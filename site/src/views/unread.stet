@@ -2,6 +2,8 @@
 import browser
 import widgets/dialog
 import ../state/field_book
+import ../state/saved_survey
+import ../state/saved_tally
 import ./handles
 
 fn download(text: Text?, name: Str) {
@@ -19,16 +21,16 @@ action ask_to_discard(text: Text) {
     is_destructive: true,
   )
 
-  if agrees { field_book.discard_unread_tally(text) }
+  if agrees { saved_tally.discard(text) }
 }
 
 pub view UnreadNotices() {
   // The notice waits for a drag to end, or the drawing would jump under the pointer.
   live is_example =
-    field_book.is_stand_in or (field_book.is_replacing_stand_in and handles.is_dragging)
-  live kept_count = field_book.unread_tallies.size
+    saved_survey.is_stand_in or (field_book.is_replacing_stand_in and handles.is_dragging)
+  live kept_count = saved_tally.unread_texts.size
 
-  if @is_example or field_book.has_unread_survey {
+  if @is_example or saved_survey.is_unreadable {
     <div class="alert warning" role="alert">
       <p>
         if @is_example {
@@ -38,12 +40,12 @@ pub view UnreadNotices() {
           "Your saved survey couldn't be read. Your next edit saves the one that's shown."
         }
       </p>
-      <button on.click={download(field_book.unread_survey(), "unreadable-survey.txt")}>
+      <button on.click={download(saved_survey.text(), "unreadable-survey.txt")}>
         "Download the survey's text"
       </button>
     </div>
   }
-  if field_book.unread_tallies.first() is some(newest) {
+  if saved_tally.unread_texts.first() is some(newest) {
     <div class="alert warning" role="alert">
       <p>
         "Your saved tally couldn't be read. Its text is kept until you discard it."
