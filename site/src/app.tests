@@ -71,31 +71,6 @@ test "a slider moves its field and the answer" {
   expect main_figures(tab) == ["26.77 m", "2.653 m³", "5"]
 }
 
-test "a slider's value is kept when the next edit is typed" {
-  tab = open_tab("/")
-  tab.type("Angle to the top slider", "409")
-  tab.type("Distance", "12")
-  expect tab.value("Angle to the top") == "40.9"
-}
-
-test "a refused number leaves the survey as it was before the typing began" {
-  tab = open_tab("/")
-  tab.type("Distance", "25")
-  tab.type("Distance", "250")
-  expect tab.texts(css("#hint-distance, #height"))
-    == ["Enter 1 to 200, in steps of 0.01.", "27.52 m"]
-  tab.focus("Taper")
-  expect tab.value("Distance") == "24"
-  expect tab.is_visible("Distance wasn't changed. Enter 1 to 200, in steps of 0.01.")
-}
-
-test "Escape drops what was typed" {
-  tab = open_tab("/")
-  tab.type("Distance", "30")
-  tab.press("escape")
-  expect tab.value("Distance") == "24" and tab.texts(css("#height")) == ["27.52 m"]
-}
-
 test "angles that are the wrong way round are explained, and can be swapped" {
   tab = open_tab("/")
   tab.type("Angle to the top", "-14")

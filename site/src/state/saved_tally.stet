@@ -38,7 +38,7 @@ pub fn read_again() {
 }
 
 pub fn discard(text: Str) {
-  field_book.begin_step()
+  read_again()
 
   // The slot wouldn't write a value that it has already.
   if damaged_text() == text { _ = Storage.set(:local, saved_as, json.encode(@tally.value)) }

@@ -3,6 +3,7 @@ import ../rules/figures { cubic_meters, decimal, degrees, meters }
 import ../rules/sighting { Problem, Sighting }
 import ../rules/spread { Range }
 import ../rules/survey { Appraisal }
+import ../state/editing
 import ../state/field_book
 import ../state/tree_figures
 
@@ -72,7 +73,7 @@ view NoTree(problem: Problem) {
 
   fn swap_angles() {
     sighting = Sighting { ..@read, top: @read.base, base: @read.top }
-    field_book.change(field_book.survey.sighted(sighting))
+    editing.change(field_book.survey.sighted(sighting))
   }
 
   <div class="alert warning" role="alert">

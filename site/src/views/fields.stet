@@ -2,6 +2,7 @@
 import ../drawing/shapes { Point }
 import ../presses
 import ../rules/entries { Entry }
+import ../state/editing
 import ../state/field_book
 
 // A slider covers the usual values. Its field takes the unusual ones too.
@@ -10,8 +11,8 @@ pub data Slider { low: Int, high: Int, step: Int = 1 }
 pub view NumberField(entry: Entry, hint: Str, slider: Slider? = none, children: view()) {
   live quantity = entry.quantity
   live number = entry.get(field_book.survey)
-  live typed = field_book.typed_in(entry)
-  live is_refused = @typed is some(text) and @quantity.read(text) is none
+  live typed = editing.typed_in(entry)
+  live is_refused = editing.mistyped == entry
 
   <div class="field">
     <label for="entry-{entry.name}">{entry.label}</label>
@@ -24,10 +25,10 @@ pub view NumberField(entry: Entry, hint: Str, slider: Slider? = none, children: 
         aria-invalid={@is_refused}
         aria-describedby="hint-{entry.name}"
         value={@typed else @quantity.write(@number)}
-        on.input={field_book.type_in(entry, value)}
-        on.blur={if @typed is not none { field_book.finish_edit() }}
-        on.keydown.enter={field_book.finish_edit()}
-        on.keydown.escape={if @typed is not none { field_book.cancel_edit() }}
+        on.input={editing.type_in(entry, value)}
+        on.blur={if @typed is not none { editing.finish() }}
+        on.keydown.enter={editing.finish()}
+        on.keydown.escape={if @typed is not none { editing.cancel() }}
       />
       <span>{@quantity.unit}</span>
     </div>
@@ -54,14 +55,14 @@ view EntrySlider(entry: Entry, range: Slider) {
     // A finger moves the thumb even if its press was dropped.
     if presses.is_dropping { return }
     match @finger {
-      :away | :sliding => field_book.adjust(entry.set(field_book.survey, value))
+      :away | :sliding => editing.adjust(entry.set(field_book.survey, value))
       :undecided(from, _) => @finger = :undecided(from, value)
       :scrolling => {}
     }
   }
 
   fn start_sliding(held: Int?) {
-    field_book.finish_edit()
+    editing.finish()
     @finger = :sliding
     if held is some(value) { slide_to(value) }
   }
@@ -81,12 +82,12 @@ view EntrySlider(entry: Entry, range: Slider) {
   fn lift() {
     if @finger is :undecided(_, held) { start_sliding(held) }
     @finger = :away
-    field_book.finish_edit()
+    editing.finish()
   }
 
   // The browser has taken the finger, to scroll or zoom.
   fn call_off() {
-    if @finger is :sliding { field_book.cancel_edit() }
+    if @finger is :sliding { editing.cancel() }
     @finger = :scrolling
   }
 
@@ -99,7 +100,7 @@ view EntrySlider(entry: Entry, range: Slider) {
     step={range.step}
     value={@number}
     on.input={slide_to(value)}
-    on.change={field_book.finish_edit()}
+    on.change={editing.finish()}
     on.pointerdown={press(event)}
     on.pointermove={follow(event)}
     // There's no change event if the thumb is let go where it began.

@@ -3,6 +3,7 @@ import ../drawing/camera { Camera, Corners, scene_width }
 import ../drawing/dragging { Drag, Grip, ring_radius }
 import ../drawing/shapes { Point }
 import ../drawing/surveyor { Stance }
+import ../state/editing
 import ../state/field_book
 
 const settling_ms = 260.0
@@ -35,7 +36,7 @@ fn point_of(event: PointerEvent) -> Point {
 pub fn begin(event: PointerEvent) {
   grip = replace(edit @pressed, none) else return
   if @drag is not none or event.button != 0 { return }
-  field_book.finish_edit()
+  editing.finish()
   sighting = field_book.survey.sighting
   @drag = Drag { grip, pointer: event.id, from: point_of(event), sighting, camera: @lens }
 }
@@ -43,19 +44,19 @@ pub fn begin(event: PointerEvent) {
 pub fn follow(event: PointerEvent) {
   if @drag is some(held) and held.pointer == event.id {
     sighting = held.sighting_at(point_of(event)) else return
-    field_book.adjust(field_book.survey.sighted(sighting))
+    editing.adjust(field_book.survey.sighted(sighting))
   }
 }
 
 pub fn finish(event: PointerEvent) {
   if @drag?.pointer != event.id { return }
-  field_book.finish_edit()
+  editing.finish()
   settle()
 }
 
 pub fn abandon() {
   if @drag is none { return }
-  field_book.cancel_edit()
+  editing.cancel()
   settle()
 }
 

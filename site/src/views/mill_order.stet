@@ -6,6 +6,7 @@ import ../rules/entries { Quantity }
 import ../rules/examples { usual_lengths }
 import ../rules/figures { meters }
 import ../rules/mill { Length, Lengths, max_lengths }
+import ../state/editing
 import ../state/field_book
 import ./fields { NumberField, Slider }
 
@@ -29,7 +30,7 @@ fn length_of(option: Option) -> Length? { Length.of(try option.value.to_int()) }
 fn choose(lengths: [Length]) {
   var next = field_book.survey
   next.mill.lengths = Lengths.of(lengths.sorted()) else return
-  field_book.change(next)
+  editing.change(next)
 }
 
 // What's typed is offered as an option. MultiSelect's own custom entries end at a comma, so they

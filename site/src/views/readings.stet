@@ -2,6 +2,7 @@
 import ../rules/examples { TaperPreset }
 import ../rules/figures
 import ../rules/sighting { Sighting, Tape }
+import ../state/editing
 import ../state/field_book
 import ../state/tree_figures
 import ./fields { NumberField, Slider }
@@ -24,7 +25,7 @@ fn describe_angle(angle: Int) -> Str {
 
 fn choose_tape(tape: Tape) {
   sighting = Sighting { ..field_book.survey.sighting, tape }
-  field_book.change(field_book.survey.sighted(sighting))
+  editing.change(field_book.survey.sighted(sighting))
 }
 
 pub view Readings() {

@@ -3,6 +3,8 @@ import icons { Icon }
 import ../presses
 import ../rules/examples { Example }
 import ../state/field_book
+import ../state/history
+import ../state/refusals
 
 pub view Toolbar() {
   <div class="toolbar">
@@ -21,22 +23,22 @@ pub view Toolbar() {
       <button
         class="ghost"
         data-presses={presses.Kind.undo_or_redo.name}
-        disabled={not field_book.can_undo}
-        on.click={field_book.step_back()}
+        disabled={not history.can_undo}
+        on.click={history.step_back()}
       >
         <Icon name={icons.undo_2}/>"Undo"
       </button>
       <button
         class="ghost"
         data-presses={presses.Kind.undo_or_redo.name}
-        disabled={not field_book.can_redo}
-        on.click={field_book.step_forward()}
+        disabled={not history.can_redo}
+        on.click={history.step_forward()}
       >
         <Icon name={icons.redo_2}/>"Redo"
       </button>
       <button
         class="ghost"
-        disabled={field_book.book == field_book.book.started_over() and not field_book.has_refusal}
+        disabled={field_book.book == field_book.book.started_over() and not refusals.is_any}
         on.click={field_book.start_over()}
       >
         "Start over"

@@ -1,6 +1,7 @@
 // The notices about saved text that can't be read, each of which offers that text.
 import browser
 import widgets/dialog
+import ../state/editing
 import ../state/field_book
 import ../state/saved_survey
 import ../state/saved_tally
@@ -21,13 +22,15 @@ action ask_to_discard(text: Text) {
     is_destructive: true,
   )
 
-  if agrees { saved_tally.discard(text) }
+  if not agrees { return }
+  editing.finish()
+  saved_tally.discard(text)
 }
 
 pub view UnreadNotices() {
   // The notice waits for a drag to end, or the drawing would jump under the pointer.
   live is_example =
-    saved_survey.is_stand_in or (field_book.is_replacing_stand_in and handles.is_dragging)
+    saved_survey.is_stand_in or (editing.is_replacing_stand_in and handles.is_dragging)
   live kept_count = saved_tally.unread_texts.size
 
   if @is_example or saved_survey.is_unreadable {

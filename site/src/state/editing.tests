@@ -4,6 +4,31 @@ import ../helpers { press, sight, type_somewhere }
 
 with test_tabs
 
+test "a slider's value is kept when the next edit is typed" {
+  tab = open_tab("/")
+  tab.type("Angle to the top slider", "409")
+  tab.type("Distance", "12")
+  expect tab.value("Angle to the top") == "40.9"
+}
+
+test "a refused number leaves the survey as it was before the typing began" {
+  tab = open_tab("/")
+  tab.type("Distance", "25")
+  tab.type("Distance", "250")
+  expect tab.texts(css("#hint-distance, #height"))
+    == ["Enter 1 to 200, in steps of 0.01.", "27.52 m"]
+  tab.focus("Taper")
+  expect tab.value("Distance") == "24"
+  expect tab.is_visible("Distance wasn't changed. Enter 1 to 200, in steps of 0.01.")
+}
+
+test "Escape drops what was typed" {
+  tab = open_tab("/")
+  tab.type("Distance", "30")
+  tab.press("escape")
+  expect tab.value("Distance") == "24" and tab.texts(css("#height")) == ["27.52 m"]
+}
+
 // The slider ends at 60 m. Its thumb is let go where it began, so the browser reports no change.
 fn slide_from_80_to_60(tab: BrowserTab) {
   sight(tab, "80", "0", "19")
