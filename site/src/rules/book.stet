@@ -13,6 +13,30 @@ pub Correction is Json
 // The tally is frozen so that the steps of Undo can share it.
 pub data Book { survey: Survey, correction: Correction?, tally: Frozen<Tally> }
 
+// What one press can do to the book, apart from recording a tree, which may be refused.
+pub type Step =
+  | open(Number)
+  | cancel
+  | remove(Number)
+  | clear(agreed: Frozen<Tally>)
+  | show(Example)
+  | start_over
+
+pub fn Book.after(self, step: Step) -> Book {
+  claim if step is :open(_) | :cancel | :show(_) | :start_over { result.tally == @tally }
+
+  match step {
+    :open(number) => @opening(number)
+    :cancel => @closed()
+    :remove(number) => @removing(number)
+
+    // Nothing is cleared if the tally is no longer the one that she agreed to lose.
+    :clear(agreed) => if @tally == agreed { @cleared() } else { self }
+    :show(example) => @showing(example)
+    :start_over => @started_over()
+  }
+}
+
 // Calls off any correction.
 pub fn Book.closed(self) -> Book {
   claim result.tally == @tally and result.correction is none

@@ -21,8 +21,9 @@ data Typing { entry: Entry, text: Text, number: Int? }
 
 var typing: Typing? = none
 
-// The field that's being typed in, if its text would be refused.
+// The field that's being typed in is one of these, by whether its text would be refused.
 pub live mistyped: Entry? = if @typing?.number is none { @typing?.entry } else { none }
+live well_typed: Entry? = if @mistyped is none { @typing?.entry } else { none }
 
 pub live is_mid_change = @before_edit is some(before) and before != field_book.survey
 pub live is_replacing_stand_in = @unread_before_edit is not none
@@ -54,6 +55,13 @@ pub fn change(take next: Survey) {
   finish()
 }
 
+// Gives an entry a number at one press, just as if she had typed it.
+pub fn fill_in(entry: Entry, number: Int) {
+  finish()
+  type_in(entry, entry.quantity.write(number))
+  finish()
+}
+
 fn save(take next: Survey) {
   if @before_edit is none {
     @before_edit = field_book.survey
@@ -68,15 +76,10 @@ fn save(take next: Survey) {
 }
 
 pub fn finish() {
-  if @mistyped is some(entry) {
-    refusals.refuse(entry)
-  } else if @typing is some(typed) {
-    refusals.forget([typed.entry])
-  }
-
-  if @before_edit is some(before) and @is_mid_change {
-    refusals.forget(Entry.all.filter(entry => entry.get(before) != entry.get(field_book.survey)))
-    history.record(Book { ..field_book.book, survey: before })
+  if @mistyped is some(entry) { refusals.refuse(entry) }
+  if @before_edit is some(before) {
+    refusals.after_edit(before, field_book.survey, @well_typed)
+    if @is_mid_change { history.record(Book { ..field_book.book, survey: before }) }
   }
 
   end()

@@ -1,8 +1,6 @@
-// The field book, which is all that she has entered, and the steps that change it.
-import ../rules/book { Book }
-import ../rules/entries { Entry }
-import ../rules/examples { Example, TaperPreset }
-import ../rules/tally { Number, Tally, tree_of }
+// The field book, which is all that she has entered, and the steps that change it at one press.
+import ../rules/book { Book, Step }
+import ../rules/tally { Number, tree_of }
 import ./editing
 import ./history
 import ./refusals
@@ -15,58 +13,25 @@ pub live tally = saved_tally.tally
 pub live book = Book { survey: @survey, correction: @correction, tally: @tally }
 pub live offered_number = @correction?.number else @tally.next_number()
 
-pub fn pick_taper(preset: TaperPreset) {
-  editing.change(Entry.taper.set(@survey, preset.taper))
-  refusals.forget([:taper])
-}
+// "Start over" also forgets refusals, so it may have work to do in a book that wouldn't change.
+pub live can_start_over =
+  @book != @book.started_over() or refusals.is_any or editing.mistyped?.is_of_tree() == true
 
-pub data Unmended { entries: List<Entry> }
+pub fn take_step(step: Step) {
+  begin_step()
+  next = @book.after(step)
+  refusals.after_step(step, next.correction != @correction)
+  finish_step(next)
+}
 
 // Records the entries under the typed number, or else the offered one. It fails with a Refusal, or
 // just once with Unmended.
 pub fn record_tree(typed: Text?) -> Number {
   begin_step()
-  entries = Entry.all.filter(entry => refusals.unmended.has(entry))
-  refusals.forget(entries)
-  if not entries.is_empty() { fail Unmended { entries } }
-
+  refusals.stop_once()
   tree = tree_of(@survey, typed else "{@offered_number}")
-  take_step(@book.recording(tree))
+  finish_step(@book.recording(tree))
   tree.number
-}
-
-pub fn open_tree(number: Number) {
-  begin_step()
-  take_step(@book.opening(number))
-  refusals.forget(Entry.all)
-}
-
-pub fn close_tree() {
-  begin_step()
-  take_step(@book.closed())
-}
-
-pub fn remove_tree(number: Number) {
-  begin_step()
-  take_step(@book.removing(number))
-}
-
-// This clears nothing if the tally is no longer the one that she agreed to lose.
-pub fn clear_tally(agreed: Tally) {
-  begin_step()
-  if @tally.value == agreed { take_step(@book.cleared()) }
-}
-
-pub fn show_example(example: Example) {
-  begin_step()
-  take_step(@book.showing(example))
-  refusals.forget([:distance, :top, :base])
-}
-
-pub fn start_over() {
-  begin_step()
-  take_step(@book.started_over())
-  refusals.forget(Entry.all)
 }
 
 // A tab that was asleep may not have heard of another's trees yet, and would save over them.
@@ -75,11 +40,8 @@ pub fn begin_step() {
   saved_tally.read_again()
 }
 
-fn take_step(take next: Book) {
+fn finish_step(take next: Book) {
   if next == @book { return }
-
-  // What was refused in a correction goes with it.
-  if next.correction != @correction { refusals.forget(Entry.all) }
   history.record(@book)
   store(next)
 }

@@ -67,7 +67,7 @@ pub view Readings() {
           <button
             class="small"
             aria-pressed={preset.taper == @trunk.taper}
-            on.click={field_book.pick_taper(preset)}
+            on.click={editing.fill_in(:taper, preset.taper)}
           >
             {preset.label}
           </button>

@@ -2,7 +2,8 @@
 import ../rules/book { Book }
 import ../rules/entries { Entry }
 import ../rules/tally { Refusal, max_number, max_trees }
-import ../state/field_book { Unmended }
+import ../state/field_book
+import ../state/refusals { Unmended }
 import ./answer
 import ./tally_sheet { RunningTotal }
 
@@ -102,7 +103,7 @@ pub view TallyEntry() {
         if @open is none { "Add to tally" } else { "Save tree" }
       </button>
       if @open is not none {
-        <button type="button" on.click={field_book.close_tree()}>"Cancel"</button>
+        <button type="button" on.click={field_book.take_step(:cancel)}>"Cancel"</button>
       }
     </div>
     <p id="running-total"><RunningTotal/></p>

@@ -51,7 +51,7 @@ action ask_to_clear() {
       is_destructive: true,
     )
     if not agrees { return }
-    field_book.clear_tally(asked.value)
+    field_book.take_step(:clear(asked))
   }
 }
 
@@ -62,13 +62,13 @@ fn download() {
 }
 
 fn open(number: Number) {
-  field_book.open_tree(number)
+  field_book.take_step(:open(number))
   Window.focus("correcting")
   Window.scroll_to("sight")
 }
 
 fn remove(number: Number) {
-  field_book.remove_tree(number)
+  field_book.take_step(:remove(number))
   toasts.show("Removed tree {number}.")
 }
 

@@ -4,7 +4,6 @@ import ../presses
 import ../rules/examples { Example }
 import ../state/field_book
 import ../state/history
-import ../state/refusals
 
 pub view Toolbar() {
   <div class="toolbar">
@@ -13,7 +12,7 @@ pub view Toolbar() {
       for example in Example.all {
         <button
           aria-pressed={example.sighting == field_book.survey.sighting}
-          on.click={field_book.show_example(example)}
+          on.click={field_book.take_step(:show(example))}
         >
           {example.label}
         </button>
@@ -38,8 +37,8 @@ pub view Toolbar() {
       </button>
       <button
         class="ghost"
-        disabled={field_book.book == field_book.book.started_over() and not refusals.is_any}
-        on.click={field_book.start_over()}
+        disabled={not field_book.can_start_over}
+        on.click={field_book.take_step(:start_over)}
       >
         "Start over"
       </button>
