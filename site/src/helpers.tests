@@ -146,6 +146,8 @@ pub fn shown_entries(tab: BrowserTab) -> List<Text> {
   Entry.all.map(entry => tab.value(entry.label))
 }
 
+pub fn girth(tab: BrowserTab) -> Text { tab.value("Girth at chest height") }
+
 pub fn rot(tab: BrowserTab) -> Text { tab.value("Rot at the foot") }
 
 pub fn message(tab: BrowserTab) -> Text { tab.texts(css("#tally-message")).join("") }
@@ -181,4 +183,13 @@ pub fn is_correcting(tab: BrowserTab, number: Int) -> Bool {
   tab.has_text(css("main"), "You're correcting tree {number}.")
     and tab.is_visible("Save tree")
     and not tab.is_visible("Add to tally")
+}
+
+pub fn download_lines(tab: BrowserTab) -> List<Text> {
+  tab.click("Download CSV")
+  files = tab.downloads()
+  file = files.last() else panic("nothing was downloaded")
+  expect file.name == "tally.csv"
+  text = file.text()
+  text.lines().map(line => "{line}")
 }

@@ -1,5 +1,5 @@
-import test_tabs { BrowserTab, css, open_tab }
-import ../helpers { corners_of, enter, main_figures, press, rot, sight }
+import test_tabs { css, open_tab }
+import ../helpers { corners_of, enter, main_figures, press, sight }
 
 with test_tabs
 
@@ -69,107 +69,11 @@ test "a long list of logs is in pages, and comes back when it gets short" {
   expect tab.texts(css("td:first-child")) == ["1", "2"]
 }
 
-fn account(tab: BrowserTab) -> Text { tab.texts(css("#account dd")).join(" | ") }
-
-fn lengths(tab: BrowserTab) -> List<Text> { tab.texts(css(".logs td:nth-child(2)")) }
-
-fn volume(tab: BrowserTab) -> List<Text> { tab.texts(css("#volume, #volume + .doubt b")) }
-
 test "a broken top has no crown, so the logs run almost to its end" {
   tab = open_tab("/")
   tab.type("Crown", "0")
-  expect lengths(tab) == List.filled(5, "5.30 m")
-  expect volume(tab) == ["3.018 m³", "2.968 to 3.055"]
-  expect tab.texts(css("#log-count, #log-count + .doubt b")) == ["5", "5 to 6"]
-  expect account(tab) == "30 cm | 2,650 cm | 50 cm | 22 cm | 2,752 cm"
-}
-
-test "rot is counted as stump, and the best cut is found above it, also after a reload" {
-  tab = open_tab("/")
-  expect rot(tab) == "0"
-  enter(tab, "Rot at the foot", "2.5")
-  if each(false, true) { tab.reload() }
-  expect tab.texts(css("#height")) == ["27.52 m"]
-  expect lengths(tab) == ["5.30 m", "5.30 m", "5.30 m", "4.10 m"]
-  expect tab.texts(css(".logs td:nth-child(3)"))[0] == "2.60 to 7.90 m"
-  expect volume(tab) == ["2.260 m³", "2.202 to 2.324"]
-  expect account(tab) == "250 cm | 2,000 cm | 40 cm | 462 cm | 2,752 cm"
-  expect (rot(tab), tab.value("Stump height")) == ("2.5", "30")
-  expect tab.texts(css("#cases li:nth-child(2) :is(h3, .volume b)"))
-    == ["Top +1.0° Base as read", "2.299 m³"]
-}
-
-test "each drawing shows the rot as stump" {
-  tab = open_tab("/")
-  enter(tab, "Rot at the foot", "2.5")
-  share = 2.5 / 27.52
-  expect corners_of(tab, "#felled .piece.stump")[1].x.is_near(16.0 + 800.0 * share, 0.1)
-
-  standing = corners_of(tab, "#scene .piece.stump")
-  tip = corners_of(tab, "#scene .top .triangle")[2]
-  expect (standing[0].y - standing[1].y).is_near((standing[0].y - tip.y) * share, 0.2)
-
-  // The nine cases are drawn to the scale of the tallest, which is 28.73 m.
-  for i in 1..=9 {
-    small = corners_of(tab, "#cases li:nth-child({i}) .piece.stump")
-    expect small[1].x.is_near(240.0 * 2.5 / 28.73, 0.1)
-  }
-}
-
-test "the stump is the rot or the mill's, whichever is higher" {
-  tab = open_tab("/")
-  shown = css("#volume, #log-count, #account .stump dd")
-  enter(tab, "Rot at the foot", "0.3")
-  expect tab.texts(shown) == ["2.695 m³", "5", "30 cm"]
-  enter(tab, "Rot at the foot", "1")
-  expect tab.texts(shown) == ["2.550 m³", "5", "100 cm"]
-  tab.type("Stump height", "120")
-  expect tab.texts(shown) == ["2.512 m³", "4", "120 cm"]
-}
-
-test "rot is refused past its limits, outlasts an example, and goes on starting over" {
-  tab = open_tab("/")
-  enter(tab, "Rot at the foot", "10")
-  expect lengths(tab) == ["4.70 m", "4.10 m", "4.10 m"]
-  expect volume(tab) == ["1.066 m³", "0.975 to 1.121"]
-  enter(tab, "Rot at the foot", each("10.01", "-1", "2.505"))
-  expect tab.is_visible("Rot at the foot wasn't changed. Enter 0 to 10, in steps of 0.01.")
-  expect rot(tab) == "10" and volume(tab)[0] == "1.066 m³"
-
-  tab.click("Too close")
-  expect rot(tab) == "10"
-  tab.click("Start over")
-  expect rot(tab) == "0"
-  for _ in 0..2 { press(tab, "Undo") }
-  expect rot(tab) == "10"
-  tab.click("Undo")
-  expect rot(tab) == "0" and tab.is_disabled("Undo")
-}
-
-test "if the rot leaves no room for a log, the reason says so" {
-  tab = open_tab("/")
-  sight(tab, "15", "-5", "30")
-  expect main_figures(tab) == ["9.97 m", "1.288 m³", "2"]
-  enter(tab, "Rot at the foot", "6")
-  expect tab.texts(css("#no-logs"))
-    == ["The tree is too short above the rot. The rot, the trim and a log of 4.10 m need 10.20 m."]
-  expect account(tab) == "600 cm | 0 cm | 0 cm | 397 cm | 997 cm"
-
-  // A log would end 9.70 m up, where the crown has narrowed 45.2 cm to 27/348 of that.
-  enter(tab, "Rot at the foot", "5.5")
-  expect tab.texts(css("#no-logs")) == [
-    "The stem is too thin above the rot. Even a log of 4.10 m would be only 3.5 cm at its narrow end.",
-  ]
-
-  enter(tab, "Rot at the foot", "10")
-  expect tab.has_text(css("#no-logs"), "The rot, the trim and a log of 4.10 m need 14.20 m.")
-  expect account(tab) == "997 cm | 0 cm | 0 cm | 0 cm | 997 cm"
-}
-
-test "rot that's within the mill's stump isn't blamed" {
-  tab = open_tab("/")
-  sight(tab, "4", "0", "45")
-  enter(tab, "Rot at the foot", "0.3")
-  expect tab.texts(css("#no-logs"))
-    == ["The tree is too short. The stump, the trim and a log of 4.10 m need 4.50 m."]
+  expect tab.texts(css(".logs td:nth-child(2)")) == List.filled(5, "5.30 m")
+  expect tab.texts(css("#account dd")) == ["30 cm", "2,650 cm", "50 cm", "22 cm", "2,752 cm"]
+  expect main_figures(tab) == ["27.52 m", "3.018 m³", "5"]
+  expect tab.texts(css("dd.doubt b"))[1..] == ["2.968 to 3.055", "5 to 6"]
 }

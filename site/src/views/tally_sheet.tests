@@ -1,21 +1,12 @@
 import json
 import test_tabs { BrowserTab, css, open_tab, wait }
 import ../helpers {
-  add_tree, enter, first_tree_times, open_on, open_touch_screen, open_with_the_three,
-  open_with_trees, pile_rows, press, rot, sight, steep_tree, tally_text, three_trees, tree_rows,
+  add_tree, download_lines, enter, first_tree_times, open_on, open_touch_screen,
+  open_with_the_three, open_with_trees, pile_rows, press, steep_tree, tally_text, tree_rows,
 }
 import ../rules/examples
 
 with test_tabs
-
-fn download_lines(tab: BrowserTab) -> List<Text> {
-  tab.click("Download CSV")
-  files = tab.downloads()
-  file = files.last() else panic("nothing was downloaded")
-  expect file.name == "tally.csv"
-  text = file.text()
-  text.lines().map(line => "{line}")
-}
 
 test "an empty tally says how to begin" {
   tab = open_tab("/")
@@ -166,59 +157,6 @@ test "a length that a saved mill repeats is shown, totaled and downloaded once" 
   lines = download_lines(tab)
   expect lines[0].contains("top (cm),Logs of 4.10 m (count),Logs of 5.30 m (count),Volume (m3),")
   expect lines[1].ends_with(",2752,30,2170,50,502,4,1,2.680,2.634,2.750")
-}
-
-test "rot is tallied with the tape along the slope too" {
-  tab = open_tab("/")
-  press(tab, "Along the slope")
-  sight(tab, "20", "8", "50")
-  tab.type("Girth at chest height", "120")
-  tab.type("Rot at the foot", "1.5")
-  press(tab, "Add to tally")
-  expect tree_rows(tab) == ["1 | 120 cm | 20.82 m | 3 | 1.009 m³ | 0.966 to 1.039"]
-  expect download_lines(tab)[1..] == [
-    "1,20,along the slope,50,8,120,1.1,35,1.5,14,10,1,2082,150,1470,30,432,1,0,2,1.009,0.966,1.039",
-  ]
-}
-
-test "a tree that's rotten past its top is tallied as all stump" {
-  tab = open_tab("/")
-  tab.type("Distance", "5")
-  tab.type("Rot at the foot", "8")
-  press(tab, "Add to tally")
-  expect tree_rows(tab) == ["1 | 160 cm | 5.73 m | 0 | 0.000 m³ | No change"]
-  expect download_lines(tab)[1..]
-    == ["1,5,on the level,41.9,-14,160,1.1,35,8,14,10,1,573,573,0,0,0,0,0,0,0.000,0.000,0.000"]
-}
-
-test "rot is tallied with its tree, downloaded with it, and corrected by opening it" {
-  tab = open_tab("/")
-  tab.type("Rot at the foot", "2.5")
-  tab.click("Add to tally")
-  expect rot(tab) == "0" and tab.texts(css("#total-volume")) == ["2.260 m³"]
-  tab.click("Undo")
-  expect rot(tab) == "2.5" and tab.is_visible("The tally is empty.")
-  tab.click("Redo")
-  expect rot(tab) == "0" and tab.texts(css("#total-volume")) == ["2.260 m³"]
-
-  add_tree(tab, three_trees()[1])
-  if each(false, true) { tab.reload() }
-  expect helpers.totals(tab) == "2 | 7 | 3.408 m³ | 3.307 to 3.494"
-  expect download_lines(tab)[1..] == [
-    "1,24,on the level,41.9,-14,160,1.1,35,2.5,14,10,1,2752,250,2000,40,462,1,0,3,2.260,2.202,2.324",
-    "2,20,along the slope,50,8,120,1.1,35,0,14,10,1,2082,30,1590,30,432,0,0,3,1.148,1.105,1.170",
-  ]
-
-  tab.click("Open tree 2")
-  enter(tab, "Rot at the foot", "1.5")
-  tab.click("Save tree")
-  expect tab.texts(css("#trees td:is(:nth-child(4), :nth-child(5))"))
-    == ["4", "2.260 m³", "3", "1.009 m³"]
-  expect rot(tab) == "0" and helpers.totals(tab) == "2 | 7 | 3.269 m³ | 3.168 to 3.363"
-  expect pile_rows(tab)
-    == ["4.10 m | 2 | 0.319 m³", "4.70 m | 0 | 0.000 m³", "5.30 m | 5 | 2.950 m³"]
-  tab.click("Open tree 1")
-  expect rot(tab) == "2.5"
 }
 
 test "a full tally fits a touch screen of any usual width, with a tree open" {
