@@ -1,7 +1,10 @@
 import json
 import random
 import test_tabs { BrowserTab, css, open_tab }
-import ./helpers { main_figures, numbers, open_on, open_touch_screen, saved_texts, shown_entries }
+import ./helpers {
+  enter, main_figures, message, numbers, open_on, open_touch_screen, press, running_total,
+  saved_texts, shown_entries, sight,
+}
 import ./rules/figures
 import ./rules/mill { Mill }
 import ./rules/sighting { Sighting }
@@ -14,6 +17,24 @@ test "the first visit shows a tree that's already measured" {
   tab = open_tab("/")
   expect main_figures(tab) == ["27.52 m", "2.695 m³", "5"]
   expect tab.is_visible("50.9 cm across, 1.3 m up")
+}
+
+test "the example in README.md is just as the page shows it" {
+  tab = open_tab("/")
+  sight(tab, "20", "-10", "45")
+  enter(tab, "Girth at chest height", "140")
+  expect main_figures(tab) == ["23.53 m", "1.791 m³", "4"]
+  expect tab.texts(css(".logs td:nth-child(2)")) == ["5.30 m", "5.30 m", "4.10 m", "4.10 m"]
+  expect tab.texts(css("#account dd")) == ["30 cm", "1,880 cm", "40 cm", "403 cm", "2,353 cm"]
+  expect tab.texts(css("dd.doubt"))[..2]
+    == ["22.48 to 24.60 with 1.0° of error", "1.738 to 1.831 with 1.0° of error"]
+
+  press(tab, "Add to tally")
+  expect message(tab) == "Added tree 1 to the tally."
+  tab.type("Girth at chest height", "180")
+  tab.type("Rot at the foot", "2.5")
+  press(tab, "Add to tally")
+  expect running_total(tab) == "Tally: 2 trees, 8 logs, 4.502 m³"
 }
 
 test "the page fits a phone" {
